@@ -1,0 +1,19 @@
+// The settings that every node shares.
+
+// All times are in milliseconds. The limit, some 31 years, keeps sums of them from overflowing.
+pub const max_millis = 1_000_000_000_000
+
+pub type Millis = Int where 0 <= it <= max_millis
+pub type Period = Int where 1 <= it <= max_millis
+pub type Count = Int where it >= 1
+
+// Milliseconds since the run began.
+pub type Time = Int
+
+pub data Policy {
+  timely_ms: Millis = 500,  // The longest that a timely reply takes.
+  strikes: Count = 3,  // This many bad calls move a partner to the slow pool.
+  timely_run: Count = 3,  // This many timely replies in a row pass a trial, or clear the strikes.
+  cooldown_ms: Period = 5_000,  // The wait for a first trial, which each failed one doubles.
+  max_cooldown_ms: Period = 300_000,
+} where cooldown_ms <= max_cooldown_ms, "cooldown_ms is above max_cooldown_ms"
