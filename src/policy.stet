@@ -16,4 +16,24 @@ pub data Policy {
   timely_run: Count = 3,  // This many timely replies in a row pass a trial, or clear the strikes.
   cooldown_ms: Period = 5_000,  // The wait for a first trial, which each failed one doubles.
   max_cooldown_ms: Period = 300_000,
-} where cooldown_ms <= max_cooldown_ms, "cooldown_ms is above max_cooldown_ms"
+  retry_ms: Period = 200,  // The wait for a first retry, which each later one doubles.
+  max_retry_ms: Period = 30_000,
+}
+  where cooldown_ms <= max_cooldown_ms, "cooldown_ms is above max_cooldown_ms",
+    retry_ms <= max_retry_ms, "retry_ms is above max_retry_ms"
+
+// The wait before the next attempt at an event that has had this many.
+pub fn Policy.retry_delay(self, attempts: Size) -> Period {
+  var delay = @retry_ms
+  for _ in 1..attempts {
+    if delay * 2 >= @max_retry_ms { return @max_retry_ms }
+    delay *= 2
+  }
+
+  delay
+}
+
+test "retries back off, up to a limit" {
+  policy = Policy { retry_ms: 100, max_retry_ms: 500 }
+  expect [1, 2, 3, 4, 1_000_000].map(n => policy.retry_delay(n)) == [100, 200, 400, 500, 500]
+}

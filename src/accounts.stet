@@ -1,0 +1,128 @@
+// All that's known about sending to one partner. A worker keeps it on disk, and a move carries it
+// whole.
+import ./lanes { Outcome, Standing }
+import ./policy { Millis, Policy, Time }
+
+// Each partner's events are numbered from 1.
+pub data Event { number: Size, invoice: Text }
+
+pub type Account {
+  pub readonly backlog: Deque<Event> = Deque(),
+  pub readonly delivered: Size = 0,  // How many events the partner has accepted.
+  pub readonly attempts: Size = 0,   // Calls made so far with the first event of the backlog.
+
+  // Milliseconds of sending time by which this partner is ahead of the one that its worker served
+  // last. Since it's relative, it means the same on any worker, and being idle saves up nothing.
+  pub readonly used_share: Int = 0,
+  pub readonly ready_at: Time = 0,  // No call starts before this.
+  pub readonly is_in_call: Bool = false,
+  pub readonly standing: Standing = Standing.new(),
+}
+  // The backlog goes on from the last delivered event, in order and with no gaps.
+  claim every i in 0..@backlog.size { @backlog[i].number == @delivered + 1 + i }
+  claim if @is_in_call { @backlog.size > 0 }
+  claim @used_share >= 0
+
+pub fn Account.new() -> Account {
+  claim result.standing.lane == :fast and not result.is_in_call
+
+  Account {}
+}
+
+// The number of the last event that this account has been given.
+pub fn Account.stored(self) -> Int { @delivered + @backlog.size }
+
+// Adds the event if it's the next in order. Any other is a duplicate, or will be offered again.
+pub fn Account.store(edit self, event: Event) {
+  claim @stored() == old @stored() + if event.number == old @stored() + 1 { 1 } else { 0 }
+  claim every i in 0..old @backlog.size { @backlog[i] == (old @backlog)[i] }
+  claim identical(self, Account { ..old self, backlog: @backlog })
+
+  if event.number == @stored() + 1 { @backlog.push_back(event) }
+}
+
+// Whether there's an event to send, now or when its retry is due.
+pub fn Account.is_waiting(self) -> Bool { not @is_in_call and @backlog.size > 0 }
+
+pub fn Account.begin_trial(edit self, now: Time) {
+  require @standing.is_due_a_trial(now)
+  claim @standing.lane == :trial
+  claim identical(self, Account { ..old self, standing: @standing })
+
+  @standing.begin_trial(now)
+}
+
+// Takes off sending time that the other partners have caught up on.
+pub fn Account.forgive(edit self, ms: Int) {
+  require ms >= 0
+  claim @used_share == max(old @used_share - ms, 0)
+  claim identical(self, Account { ..old self, used_share: @used_share })
+
+  @used_share = max(@used_share - ms, 0)
+}
+
+// Returns the event to send. The attempt and its whole timeout are counted before the call goes
+// out, so that a crash can't erase them. `end_call` gives back the time that wasn't used.
+pub fn Account.begin_call(edit self, timeout_ms: Millis) -> Event {
+  require @is_waiting()
+
+  // So until an event is accepted, every call repeats its number.
+  claim result.number == @delivered + 1 and result == @backlog[0]
+  claim identical(self, Account {
+    ..old self,
+    attempts: old @attempts + 1,
+    used_share: old @used_share + timeout_ms,
+    is_in_call: true,
+  })
+
+  @attempts += 1
+  @used_share += timeout_ms
+  @is_in_call = true
+  @backlog[0]
+}
+
+pub fn Account.end_call(
+  edit self,
+  outcome: Outcome,
+  took_ms: Int,
+  timeout_ms: Millis,
+  policy: Policy,
+  now: Time,
+) {
+  require @is_in_call, 0 <= took_ms <= timeout_ms
+  claim not @is_in_call
+
+  // An event leaves the backlog only when the partner has accepted it.
+  claim @stored() == old @stored()
+  claim if outcome == :accepted {
+    @delivered == old @delivered + 1 and @attempts == 0
+  } else {
+    identical(@backlog, old @backlog) and @attempts == old @attempts
+  }
+
+  @forgive(timeout_ms - took_ms)
+  @standing.record(outcome, took_ms, policy, now)
+  @is_in_call = false
+  if outcome == :accepted {
+    spec before = @backlog.items()
+    prove every i in 0..before.size { before[i] == @backlog[i] }
+    prove every i in 0..before.size { before[i].number == @delivered + 1 + i }
+    @backlog.pop_front()
+    prove @backlog.items() == before[1..]
+    prove every i in 0..@backlog.size { @backlog[i] == before[i + 1] }
+    @delivered += 1
+    @attempts = 0
+    @ready_at = now
+  } else {
+    @ready_at = now + policy.retry_delay(@attempts)
+  }
+}
+
+// Closes the call, if any, that a crash cut off. Its event will be sent again.
+pub fn Account.recover(edit self) {
+  claim @standing.lane == old @standing.lane
+  claim identical(self, Account { ..old self, is_in_call: false, standing: @standing })
+
+  if @is_in_call { @standing.record_unheard() }
+  @is_in_call = false
+}

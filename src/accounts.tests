@@ -1,0 +1,46 @@
+const rules = Policy { retry_ms: 100 }
+
+fn offered(numbers: [Size]) -> Account {
+  var account = Account.new()
+  for number in numbers { account.store(Event { number, invoice: "INV-{number}" }) }
+  account
+}
+
+test "duplicates and events out of order aren't stored" {
+  expect offered([2, 1, 1, 3, 2, 3, 2]).backlog.map(event => event.number) == [1, 2, 3]
+}
+
+test "an event is repeated until it's accepted, with longer and longer waits" {
+  var account = offered([1, 2])
+  first = account.begin_call(1_000)
+  expect first == Event { number: 1, invoice: "INV-1" }
+  account.end_call(:timed_out, 1_000, 1_000, rules, 1_000)
+  expect account.ready_at == 1_100
+
+  expect account.begin_call(1_000) == first
+  account.end_call(:refused, 20, 1_000, rules, 1_120)
+  expect account.ready_at == 1_320
+
+  expect account.begin_call(1_000) == first and account.attempts == 3
+  account.end_call(:accepted, 30, 1_000, rules, 1_350)
+  expect account.ready_at == 1_350
+  expect account.begin_call(1_000).number == 2 and account.attempts == 1
+}
+
+test "a call uses the time that it took, less what was forgiven meanwhile" {
+  var account = offered([1])
+  _ = account.begin_call(1_000)
+  account.forgive(100)
+  account.end_call(:accepted, 300, 1_000, rules, 300)
+  expect account.used_share == 200
+  account.forgive(500)
+  expect account.used_share == 0
+}
+
+test "a crash erases neither the attempt nor the time that it may have used" {
+  var account = offered([1])
+  _ = account.begin_call(1_000)
+  account.recover()
+  expect account.used_share == 1_000
+  expect account.begin_call(1_000).number == 1 and account.attempts == 2
+}
