@@ -1,7 +1,5 @@
 // The rules that move a partner from one lane to another.
-import ./policy { Millis, Policy, Time }
-
-pub type Pool = fast | slow
+import ./policy { Millis, Policy, Pool, Time }
 
 // A partner on trial hasn't proved itself yet, so it stays in the slow pool.
 pub table Lane | pool: Pool {

@@ -10,7 +10,16 @@ pub type Count = Int where it >= 1
 // Milliseconds since the run began.
 pub type Time = Int
 
+pub type Pool = fast | slow
+
 pub data Policy {
+  fast_workers: Count = 2,
+  fast_senders: Count = 2,  // How many calls each fast worker can have open.
+  fast_timeout_ms: Period = 2_000,
+  slow_workers: Count = 1,
+  slow_senders: Count = 2,
+  slow_timeout_ms: Period = 10_000,
+  trial_senders: Count = 1,  // How many of a slow worker's open calls can be trials.
   timely_ms: Millis = 500,  // The longest that a timely reply takes.
   strikes: Count = 3,  // This many bad calls move a partner to the slow pool.
   timely_run: Count = 3,  // This many timely replies in a row pass a trial, or clear the strikes.
@@ -20,7 +29,21 @@ pub data Policy {
   max_retry_ms: Period = 30_000,
 }
   where cooldown_ms <= max_cooldown_ms, "cooldown_ms is above max_cooldown_ms",
-    retry_ms <= max_retry_ms, "retry_ms is above max_retry_ms"
+    retry_ms <= max_retry_ms, "retry_ms is above max_retry_ms",
+    timely_ms <= fast_timeout_ms, "timely_ms is above fast_timeout_ms",
+    fast_timeout_ms <= slow_timeout_ms, "fast_timeout_ms is above slow_timeout_ms"
+
+pub fn Policy.workers(self, pool: Pool) -> Count {
+  if pool == :fast { @fast_workers } else { @slow_workers }
+}
+
+pub fn Policy.senders(self, pool: Pool) -> Count {
+  if pool == :fast { @fast_senders } else { @slow_senders }
+}
+
+pub fn Policy.timeout_ms(self, pool: Pool) -> Period {
+  if pool == :fast { @fast_timeout_ms } else { @slow_timeout_ms }
+}
 
 // The wait before the next attempt at an event that has had this many.
 pub fn Policy.retry_delay(self, attempts: Size) -> Period {
