@@ -27,6 +27,7 @@ pub data Policy {
   max_cooldown_ms: Period = 300_000,
   retry_ms: Period = 200,  // The wait for a first retry, which each later one doubles.
   max_retry_ms: Period = 30_000,
+  resend_ms: Period = 250,  // How long a node waits for another's answer before it asks again.
 }
   where cooldown_ms <= max_cooldown_ms, "cooldown_ms is above max_cooldown_ms",
     retry_ms <= max_retry_ms, "retry_ms is above max_retry_ms",

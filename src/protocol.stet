@@ -1,6 +1,7 @@
 // The nodes, and what they say to each other and to partners.
 import ./accounts { Event }
-import ./lanes { Lane }
+import ./custody { Handover }
+import ./lanes { Lane, Outcome }
 import ./policy { Millis, Policy, Pool, Time }
 
 // A partner's position in the scenario.
@@ -8,6 +9,8 @@ pub type PartnerId = Size
 
 // Each pool's workers are numbered from 1.
 pub data WorkerId { pool: Pool, number: Int }
+
+pub type Node = outbox | worker(WorkerId)
 
 // Partners are dealt out in turn, so each has one worker in each pool, which every node can work
 // out for itself.
@@ -28,3 +31,23 @@ pub data Call {
 }
 
 pub fn Call.deadline(self) -> Time { @started + @timeout_ms }
+
+pub type Message =
+  | events(List<Event>)  // From the outbox to a worker.
+  | stored(Int)          // Its answer: the events up to this number are on disk.
+  | handover(Handover)   // From one of a partner's workers to the other.
+  | receipt(Size)        // Its answer: this move is on disk.
+
+// Every message is about one partner.
+pub data Envelope { from: Node, to: Node, partner: PartnerId, message: Message }
+
+// The state of an account as it leaves a worker or reaches one.
+pub data Carried { next_event: Int, backlog: Size, attempts: Size, used_share_ms: Int }
+
+// What a worker tells its log about a partner.
+pub type Note = ended(Call, Outcome) | entered(Lane) | gave_up(Carried) | took_over(Carried)
+
+// What a node asks its host to do.
+pub type Effect = send(Envelope) | call(Call) | note(PartnerId, Note)
+
+pub fn earlier(time: Time?, other: Time) -> Time { min(time else other, other) }

@@ -1,18 +1,20 @@
 // The rules that each delivery worker follows, in either pool.
 //
-// A worker uses no ports. Its host tells it what has happened and carries out what it returns. The
-// host has to save `custodies` before it does so.
+// A worker uses no ports. Its host tells it what has happened, and then calls `act`, which it also
+// does at `next_wake`. The host has to save `custodies` before it carries out any effects. Nothing
+// else survives a crash.
 import ./accounts { Account, Event }
-import ./custody { Custody }
+import ./custody { Custody, Handover }
 import ./lanes { Lane, Outcome }
-import ./policy { Policy, Time }
-import ./protocol { Call, PartnerId, WorkerId }
+import ./policy { Policy, Pool, Time }
+import ./protocol { Call, Carried, Effect, Envelope, Message, Node, PartnerId, WorkerId }
 
 pub type Worker {
   pub readonly id: WorkerId,
   policy: Policy,
   custodies: Map<PartnerId, Custody> = Map(),
-  calls: Map<PartnerId, Call> = Map(),  // The open calls, each of which occupies a sender.
+  calls: Map<PartnerId, Call> = Map(),      // The open calls, each of which occupies a sender.
+  resend_at: Map<PartnerId, Time> = Map(),  // When to repeat each handover.
 }
   // A worker holds only partners of its own pool, and calls only those that it holds. So no slow
   // partner ever occupies a fast worker's sender.
@@ -44,9 +46,110 @@ pub fn Worker.account(self, partner: PartnerId) -> read Account? {
   (try @custodies.get(partner)).account()
 }
 
+pub fn Worker.receive(edit self, envelope: Envelope, edit effects: List<Effect>) {
+  partner = envelope.partner
+  match envelope.message {
+    :events(events) => if @store(partner, events) is some(count) {
+      effects.push(@send(envelope.from, partner, :stored(count)))
+    }
+    :handover(handover) => {
+      if @take_over(partner, handover) {
+        effects.push(:note(partner, :took_over(carried(held(edit @custodies, partner)))))
+      }
+
+      // A repeat gets a receipt too, since the first one may have been lost.
+      effects.push(@send(envelope.from, partner, :receipt(handover.move)))
+    }
+    :receipt(move) => enrolled(edit @custodies, partner).take_receipt(move)
+    :stored(_) => panic("only the outbox is told what's stored")
+  }
+}
+
+// Takes a partner's reply. One that comes after its call has timed out or been cut off is ignored.
+pub fn Worker.hear_reply(
+  edit self,
+  call: Call,
+  is_accepted: Bool,
+  now: Time,
+  edit effects: List<Effect>,
+) {
+  if @calls.get(call.partner) != call or now > call.deadline() { return }
+  @finish(call, if is_accepted { :accepted } else { :refused }, now, edit effects)
+}
+
+// Does everything that's due: ends the calls that have timed out, sends handovers and starts calls.
+pub fn Worker.act(edit self, now: Time, edit effects: List<Effect>) {
+  for call in @calls.values().filter(call => call.deadline() <= now) {
+    @finish(call, :timed_out, now, edit effects)
+  }
+
+  @send_handovers(now, edit effects)
+  loop {
+    call = @start_call(now, edit effects) else return
+    effects.push(:call(call))
+  }
+}
+
+// When there will next be something to do, if nothing arrives first. Ask just after `act`.
+pub fn Worker.next_wake(self, now: Time) -> Time? {
+  var wake: Time? = none
+  for _, call in @calls { wake = protocol.earlier(wake, call.deadline()) }
+  for _, at in @resend_at { wake = protocol.earlier(wake, at) }
+  if not @has_free_sender() { return wake }
+
+  for _, custody in @custodies {
+    if custody.place is :held(account) and account.is_waiting() and account.ready_at > now {
+      wake = protocol.earlier(wake, account.ready_at)
+    }
+  }
+
+  wake
+}
+
+// Starts again after a crash, from what was on disk.
+pub fn Worker.restart(edit self, now: Time) {
+  @calls.clear()
+  @resend_at.clear()
+  for partner, edit custody in @custodies {
+    if edit custody.account() is some(account) { account.recover() }
+    if custody.place is :leaving(_) { @resend_at[partner] = now }
+  }
+}
+
+fn Worker.send(self, to: Node, partner: PartnerId, take message: Message) -> Effect {
+  :send(Envelope { from: :worker(@id), to, partner, message })
+}
+
+fn Worker.send_handovers(edit self, now: Time, edit effects: List<Effect>) {
+  other_pool = if @id.pool == :fast { Pool.slow } else { :fast }
+  for partner in @resend_at.keys() {
+    :leaving(handover) = @custodies[partner].place else {
+      @resend_at.swap_remove(partner)
+      continue
+    }
+
+    if @resend_at[partner] > now { continue }
+    other = protocol.home(partner, other_pool, @policy)
+    effects.push(@send(:worker(other), partner, :handover(handover)))
+    @resend_at[partner] = now + @policy.resend_ms
+  }
+}
+
+// Returns whether the handover was new.
+fn Worker.take_over(edit self, partner: PartnerId, handover: Handover) -> Bool {
+  require handover.account.standing.lane.pool == @id.pool
+
+  edit custody = enrolled(edit @custodies, partner)
+  if custody.place is :held(_) and handover.move > custody.last_move {
+    panic("a partner has one keeper")
+  }
+
+  custody.take_over(handover)
+}
+
 // Returns how many of the partner's events are now stored, or none if it isn't held here.
 fn Worker.store(edit self, partner: PartnerId, events: [Event]) -> Int? {
-  edit account = try (try @custodies.get(partner)).account()
+  edit account = try enrolled(edit @custodies, partner).account()
   for event in events { account.store(event) }
   account.stored()
 }
@@ -109,7 +212,7 @@ fn Worker.next_in_line(self, has_trial_sender: Bool, now: Time) -> PartnerId? {
 }
 
 // Gives a free sender to the partner that's next in line, if there are both.
-fn Worker.start_call(edit self, now: Time) -> Call? {
+fn Worker.start_call(edit self, now: Time, edit effects: List<Effect>) -> Call? {
   // The call is for the partner's first undelivered event.
   claim if result is some(call) {
     call.lane.pool == @id.pool
@@ -127,7 +230,11 @@ fn Worker.start_call(edit self, now: Time) -> Call? {
   forgive_all(edit @custodies, lead)
 
   edit account = held(edit @custodies, partner)
-  if has_trial_sender and account.standing.is_due_a_trial(now) { account.begin_trial(now) }
+  if has_trial_sender and account.standing.is_due_a_trial(now) {
+    account.begin_trial(now)
+    effects.push(:note(partner, :entered(:trial)))
+  }
+
   timeout_ms = @policy.timeout_ms(@id.pool)
   event = account.begin_call(timeout_ms)
   lane = account.standing.lane
@@ -136,11 +243,22 @@ fn Worker.start_call(edit self, now: Time) -> Call? {
   call
 }
 
+fn Worker.finish(edit self, call: Call, outcome: Outcome, now: Time, edit effects: List<Effect>) {
+  partner = call.partner
+  lane = @end_call(partner, outcome, now)
+  effects.push(:note(partner, :ended(call, outcome)))
+  if lane != call.lane { effects.push(:note(partner, :entered(lane))) }
+  if @custodies[partner].place is :leaving(handover) {
+    effects.push(:note(partner, :gave_up(carried(handover.account.value))))
+    @resend_at[partner] = now
+  }
+}
+
 // Frees the call's sender. If the partner now belongs in the other pool, it's given up in the same
 // step, so that a crash can't leave it here.
 fn Worker.end_call(edit self, partner: PartnerId, outcome: Outcome, now: Time) -> Lane {
   call = @calls.swap_remove(partner) else panic("the call is open")
-  edit custody = @custodies.get(partner) else panic("a partner in a call is enrolled")
+  edit custody = enrolled(edit @custodies, partner)
   edit account = custody.account() else panic("a partner in a call is held")
   account.end_call(outcome, min(now, call.deadline()) - call.started, call.timeout_ms, @policy, now)
   lane = account.standing.lane
@@ -148,13 +266,38 @@ fn Worker.end_call(edit self, partner: PartnerId, outcome: Outcome, now: Time) -
   lane
 }
 
+fn enrolled(edit custodies: Map<PartnerId, Custody>, partner: PartnerId) -> edit Custody {
+  custodies.get(partner) else panic("a worker hears only of its own partners")
+}
+
 fn held(edit custodies: Map<PartnerId, Custody>, partner: PartnerId) -> edit Account {
-  edit custody = custodies.get(partner) else panic("the partner is enrolled")
-  custody.account() else panic("the partner is held")
+  enrolled(edit custodies, partner).account() else panic("the partner is held")
+}
+
+fn carried(account: Account) -> Carried {
+  Carried {
+    next_event: account.delivered + 1,
+    backlog: account.backlog.size,
+    attempts: account.attempts,
+    used_share_ms: account.used_share,
+  }
 }
 
 fn forgive_all(edit custodies: Map<PartnerId, Custody>, ms: Int) {
+  claim every partner: PartnerId { custodies.has(partner) == (old custodies).has(partner) }
+  claim every partner, custody in custodies { is_forgiven((old custodies)[partner], custody, ms) }
+
   for _, edit custody in custodies {
     if edit custody.account() is some(account) { account.forgive(ms) }
   }
+}
+
+spec fn is_forgiven(before: Custody, after: Custody, ms: Int) -> Bool {
+  :held(was) = before.place else return identical(before, after)
+  after.place is :held(account)
+    and account.used_share == max(was.used_share - ms, 0)
+    and account.delivered == was.delivered
+    and account.attempts == was.attempts
+    and account.is_in_call == was.is_in_call
+    and account.standing.lane == was.standing.lane
 }
