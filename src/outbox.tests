@@ -1,0 +1,56 @@
+import ./protocol { WorkerId }
+
+fn with_events(count: Int) -> Outbox {
+  var outbox = Outbox.new(1, Policy { resend_ms: 100 })
+  for _ in 0..count { _ = outbox.publish(0, "INV-1", 0) }
+  outbox
+}
+
+// Acts, and describes each offer by its pool and its range of events.
+fn Outbox.offers(edit self, now: Time) -> List<Text> {
+  var effects = List<Effect>()
+  @act(now, edit effects)
+  effects.map(effect => {
+    :send(Envelope { to: :worker(id), message: :events(events), .. }) = effect else {
+      panic("the outbox only offers events")
+    }
+
+    "{id.pool.name} {events[0].number}-{events[events.size - 1].number}"
+  })
+}
+
+fn Outbox.hear_stored(edit self, count: Int, now: Time) {
+  from = WorkerId { pool: :fast, number: 1 }
+  @receive(Envelope { from: :worker(from), to: :outbox, partner: 0, message: :stored(count) }, now)
+}
+
+test "each partner's events are numbered from 1" {
+  var outbox = Outbox.new(2, Policy {})
+  expect [0, 0, 1, 0].map(partner => outbox.publish(partner, "INV-1", 0).number) == [1, 2, 1, 3]
+}
+
+test "events are offered to both pools until one has stored them" {
+  var outbox = with_events(2)
+  expect outbox.offers(0) == ["fast 1-2", "slow 1-2"]
+  expect outbox.offers(99).is_empty() and outbox.next_wake() == 100
+  expect outbox.offers(100) == ["fast 1-2", "slow 1-2"]
+  outbox.hear_stored(2, 110)
+  expect outbox.next_wake() is none
+}
+
+test "a long queue goes in batches, and a repeated answer sends nothing" {
+  var outbox = with_events(300)
+  expect outbox.offers(0) == ["fast 1-256", "slow 1-256"]
+  outbox.hear_stored(256, 10)
+  expect outbox.offers(10) == ["fast 257-300", "slow 257-300"]
+  outbox.hear_stored(256, 20)
+  expect outbox.offers(20).is_empty()
+}
+
+test "a crash loses no event and reuses no number" {
+  var outbox = with_events(2)
+  _ = outbox.offers(0)
+  outbox.restart(10)
+  expect outbox.publish(0, "INV-2", 10).number == 3
+  expect outbox.offers(10) == ["fast 1-3", "slow 1-3"]
+}
