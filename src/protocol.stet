@@ -2,7 +2,7 @@
 import ./accounts { Event }
 import ./custody { Handover }
 import ./lanes { Lane, Outcome }
-import ./policy { Millis, Policy, Pool, Time }
+import ./policy { Count, Millis, Policy, Pool, Time }
 
 // A partner's position in the scenario.
 pub type PartnerId = Size
@@ -11,6 +11,21 @@ pub type PartnerId = Size
 pub data WorkerId { pool: Pool, number: Int }
 
 pub type Node = outbox | worker(WorkerId)
+
+pub Node is Shown, FromText {
+  misfit = "must be outbox, or a worker such as fast-1 or slow-2"
+
+  fn text(self) -> Text {
+    if self is :worker(id) { "{id.pool.name}-{id.number}" } else { "outbox" }
+  }
+
+  fn read(text: Str) -> Node? {
+    if text == "outbox" { return :outbox }
+    (pool, digits) = text.cut('-')
+    number = try Count.of(try (try digits).parse_digits(10))
+    :worker(WorkerId { pool: try Pool.from_name(pool), number })
+  }
+}
 
 // Partners are dealt out in turn, so each has one worker in each pool, which every node can work
 // out for itself.
@@ -38,6 +53,15 @@ pub type Message =
   | handover(Handover)   // From one of a partner's workers to the other.
   | receipt(Size)        // Its answer: this move is on disk.
 
+pub type MessageKind = events | stored | handover | receipt
+
+pub table kind_of(message: Message) -> MessageKind {
+  :events(_)   => :events
+  :stored(_)   => :stored
+  :handover(_) => :handover
+  :receipt(_)  => :receipt
+}
+
 // Every message is about one partner.
 pub data Envelope { from: Node, to: Node, partner: PartnerId, message: Message }
 
@@ -51,3 +75,9 @@ pub type Note = ended(Call, Outcome) | entered(Lane) | gave_up(Carried) | took_o
 pub type Effect = send(Envelope) | call(Call) | note(PartnerId, Note)
 
 pub fn earlier(time: Time?, other: Time) -> Time { min(time else other, other) }
+
+test "a node's name reads back" {
+  name = each("outbox", "fast-1", "slow-12")
+  expect Node.read(name)?.text() == name
+  expect Node.read(each("", "fast", "fast-0", "fast--1", "trial-1")) is none
+}
