@@ -1,0 +1,81 @@
+// What the user provides: partners, events, settings and faults, as JSON.
+import json { Json }
+import ./network { Conditions, Outage }
+import ./policy { Count, Millis, Policy, Time, max_millis }
+import ./protocol { MessageKind, Node, PartnerId }
+import ./scripts { Script }
+
+const hour_ms = 3_600_000
+
+pub type Name = Text where not it.is_blank(), "can't be blank"
+
+pub data Partner { name: Name, script: Script }
+
+// One change to an invoice, or a series of them.
+pub data Events {
+  partner: Text,
+  invoice: Text,
+  at_ms: Millis = 0,
+  count: Count = 1,
+  every_ms: Millis = 0,
+} where every_ms == 0 or count - 1 <= (max_millis - at_ms) / every_ms, "the series ends too late"
+
+// From `at_ms`, the next `count` messages of one kind about one partner are lost.
+pub data Loss { message: MessageKind, partner: Text, at_ms: Millis = 0, count: Count = 1 }
+
+pub data Scenario {
+  partners: List<Partner>,
+  events: List<Events>,
+  policy: Policy = Policy {},
+  network: Conditions = Conditions {},
+  crashes: List<Outage> = [],
+  losses: List<Loss> = [],
+  until_ms: Millis? = none,
+}
+
+pub Scenario is Json
+
+pub data Invalid { message: Text }
+
+pub fn parse(source: [u8]) -> Scenario {
+  scenario = json.decode_strict<Scenario>(source) catch e { fail Invalid { message: "{e}" } }
+  ids = scenario.partner_ids()
+  for id, partner in scenario.partners {
+    if ids[partner.name] != id { fail invalid("partners[{id}]", "the name is used twice") }
+  }
+
+  for i, events in scenario.events { check_partner(ids, events.partner, "events[{i}]") }
+  for i, loss in scenario.losses { check_partner(ids, loss.partner, "losses[{i}]") }
+  for i, crash in scenario.crashes { check_node(scenario.policy, crash.node, "crashes[{i}]") }
+  for i, partition in scenario.network.partitions {
+    check_node(scenario.policy, partition.node, "network.partitions[{i}]")
+  }
+
+  scenario
+}
+
+pub fn Scenario.partner_ids(self) -> Map<Text, PartnerId> {
+  var ids = Map<Text, PartnerId>()
+  for id, partner in @partners { _ = ids.get_or_insert(partner.name, id) }
+  ids
+}
+
+// When the run stops even if there's work left, as there is if a partner never recovers.
+pub fn Scenario.deadline(self) -> Time {
+  if @until_ms is some(time) { return time }
+
+  last_times = @events.map(events => events.at_ms + (events.count - 1) * events.every_ms)
+  (last_times.max() else 0) + hour_ms
+}
+
+fn check_partner(ids: Map<Text, PartnerId>, name: Str, path: Str) {
+  if not ids.has(name) { fail invalid(path, "no partner is named {json.quote(name)}") }
+}
+
+fn check_node(policy: Policy, node: Node, path: Str) {
+  if node is :worker(id) and id.number > policy.workers(id.pool) {
+    fail invalid(path, "there's no worker {node}")
+  }
+}
+
+fn invalid(path: Str, problem: Str) -> Invalid { Invalid { message: "\"{path}\": {problem}" } }
