@@ -1,4 +1,3 @@
-import ./lanes { Lane }
 import ./network { Conditions, Outage }
 import ./policy { Policy }
 import ./scenario { Events, Loss, Partner }

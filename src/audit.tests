@@ -1,0 +1,294 @@
+// Checks the rules of NOTES.md on whole runs of random scenarios. The auditor reads only the
+// journal, and works out every lane, attempt and share for itself.
+import random
+import ./accounts { Event }
+import ./lanes { Lane, Outcome }
+import ./network { Conditions, Outage }
+import ./policy { Policy, Pool }
+import ./protocol { Call, Carried, MessageKind, Node, WorkerId }
+import ./scenario { Events, Loss, Partner, Scenario }
+import ./scripts { Phase, Reply }
+import ./simulation { Entry }
+
+type Expected {
+  keeper: Node?,  // None during a move.
+  lane: Lane = :fast,
+  published: List<Event> = [],
+  known_stored: Int = 0,  // The keeper has at least this many events.
+  delivered: Int = 0,
+  attempts: Int = 0,
+  retry_at: Int = 0,
+  call: Call? = none,
+  replies: Text = "",  // Since it entered its lane: + is timely, - is bad and x was cut off.
+  cooldown: Int = 0,
+  trial_from: Int = 0,
+  carried: Carried? = none,
+
+  // Shares are modelled as in start-time fair queueing, by tags on each worker's virtual clock.
+  start_tag: Int = 0,
+  tag: Int = 0,
+}
+
+type Auditor {
+  policy: Policy,
+  partners: List<Expected>,
+  clocks: Map<Node, Int> = Map(),
+  down: Set<Node> = Set(),
+  seen: Set<Text> = Set(),  // The interesting things that the run had.
+}
+
+fn audit(scenario: Scenario) -> Set<Text> {
+  partners = List.filled_by(scenario.partners.size, i => {
+    number = i % scenario.policy.fast_workers + 1
+    Expected { keeper: :worker(WorkerId { pool: :fast, number }) }
+  })
+
+  var auditor = Auditor { policy: scenario.policy, partners }
+  for entry in simulation.run(scenario).journal { auditor.check(entry) }
+
+  // Every partner recovers in the end, so nothing may be left over.
+  for id, partner in auditor.partners {
+    name = scenario.partners[id].name
+    total = scenario.events.filter(events => events.partner == name).sum(events => events.count)
+    expect partner.delivered == total and partner.keeper is not none
+  }
+
+  auditor.seen
+}
+
+fn Auditor.check(edit self, entry: Entry) {
+  node = entry.node
+  match entry.happening {
+    :published(id, event) => @partners[id].published.push(event)
+    :called(call) => @check_call(node, call)
+    :noted(_, :ended(call, outcome)) => @check_end(call, outcome, entry.at)
+    :noted(id, :entered(:trial)) => {
+      edit partner = @partners[id]
+      expect partner.lane == :slow and entry.at >= partner.trial_from
+      partner.lane = :trial
+      partner.replies = ""
+    }
+    :noted(id, :entered(lane)) => expect @partners[id].lane == lane
+    :noted(id, :gave_up(carried)) => {
+      edit partner = @partners[id]
+      expect partner.keeper == node and partner.call is none
+      expect carried.next_event == partner.delivered + 1 and carried.attempts == partner.attempts
+      expect carried.used_share_ms == max(partner.tag - @clocks.get_or_insert(node, 0), 0)
+      expect partner.delivered + carried.backlog >= partner.known_stored
+      partner.known_stored = partner.delivered + carried.backlog
+      partner.keeper = none
+      partner.carried = carried
+    }
+    :noted(id, :took_over(carried)) => {
+      edit partner = @partners[id]
+      expect partner.keeper is none and partner.carried == carried
+      partner.keeper = node
+      partner.tag = @clocks.get_or_insert(node, 0) + carried.used_share_ms
+    }
+    :lost(_, kind) => @seen.add("lost {kind.name}")
+    :crashed => @check_crash(node)
+    :restarted => @down.swap_remove(node)
+  }
+}
+
+fn Auditor.open_calls(self, node: Node) -> List<Call> {
+  @partners.filter(partner => partner.keeper == node).filter_map(partner => partner.call)
+}
+
+fn Auditor.check_call(edit self, node: Node, call: Call) {
+  :worker(id) = node else panic("only workers call partners")
+  partner = copy @partners[call.partner]
+  expect not @down.has(node) and partner.keeper == node and partner.call is none
+
+  // Only healthy partners use fast senders, and no worker has more calls than it may.
+  expect call.lane == partner.lane and (id.pool == :fast) == (partner.lane == :fast)
+  open = @open_calls(node)
+  expect open.size < if id.pool == :fast { @policy.fast_senders } else { @policy.slow_senders }
+  has_trial_room = open.count(other => other.lane == :trial) < @policy.trial_senders
+  expect call.lane != :trial or has_trial_room
+  expect not (call.lane == :slow and has_trial_room and call.started >= partner.trial_from)
+
+  // Events go in order, and a repeat has the same number.
+  expect call.event == partner.published[partner.delivered]
+  expect call.event.number == partner.delivered + 1 and call.attempt == partner.attempts + 1
+  expect call.started >= partner.retry_at
+
+  // No other partner that could have been called has used less.
+  start_tag = max(partner.tag, @clocks.get_or_insert(node, 0))
+  for other in @partners {
+    if other.keeper == node and other.lane == :trial and other.call is none and not has_trial_room {
+      @seen.add("wait for a trial sender")
+    }
+
+    is_waiting =
+      other.keeper == node and other.call is none and other.known_stored > other.delivered
+    if is_waiting and other.retry_at <= call.started and (other.lane != :trial or has_trial_room) {
+      expect max(other.tag, @clocks[node]) >= start_tag
+    }
+  }
+
+  @clocks[node] = start_tag
+  @partners[call.partner] = Expected {
+    ..partner,
+    call,
+    attempts: call.attempt,
+    known_stored: max(partner.known_stored, call.event.number),
+    start_tag,
+    tag: start_tag + call.timeout_ms,
+  }
+}
+
+fn Auditor.check_end(edit self, call: Call, outcome: Outcome, now: Int) {
+  edit partner = @partners[call.partner]
+  took = now - call.started
+  timeout = if partner.lane == :fast { @policy.fast_timeout_ms } else { @policy.slow_timeout_ms }
+  expect partner.call == call and took <= timeout and (outcome != :timed_out or took == timeout)
+  partner.call = none
+  partner.tag = partner.start_tag + took
+  if outcome == :accepted {
+    partner.delivered += 1
+    partner.attempts = 0
+  } else {
+    delay = @policy.retry_ms * 2.pow(min(partner.attempts - 1, 30))
+    partner.retry_at = now + min(delay, @policy.max_retry_ms)
+  }
+
+  partner.replies.add(if outcome == :accepted and took <= @policy.timely_ms { "+" } else { "-" })
+  full_run = "+".repeat(@policy.timely_run)
+  since_last_run = partner.replies.split_text(full_run).last() else panic("a split has a part")
+  has_struck_out = partner.lane == :fast and since_last_run.count("-") >= @policy.strikes
+  has_failed_trial = partner.lane == :trial and partner.replies.ends_with("-")
+  if has_struck_out or has_failed_trial {
+    @seen.add(if has_struck_out { "move" } else { "failed trial" })
+    doubled = min(partner.cooldown * 2, @policy.max_cooldown_ms)
+    partner.cooldown = if has_struck_out { @policy.cooldown_ms } else { doubled }
+    partner.trial_from = now + partner.cooldown
+    partner.lane = :slow
+  } else if partner.lane == :trial and partner.replies.ends_with(full_run) {
+    @seen.add("return")
+    partner.lane = :fast
+    partner.replies = ""
+  }
+}
+
+fn Auditor.check_crash(edit self, node: Node) {
+  @down.add(node)
+  for edit partner in @partners {
+    if partner.keeper is none { @seen.add("crash in a move") }
+    if partner.keeper == node and partner.call is not none {
+      @seen.add("crash in a {partner.lane.name} call")
+      partner.call = none
+      partner.replies.add("x")
+    }
+  }
+}
+
+fn random_reply(edit rng: random.Rng) -> Reply {
+  match rng.below(8) {
+    0 => :stall
+    1 => :refuse(rng.between(0, 400))
+    2 => :accept(100 * rng.between(1, 7))  // These fall exactly on the limits.
+    3 => :accept(rng.between(0, 700))
+    else => :accept(rng.between(0, 100))
+  }
+}
+
+fn random_partner(name: Str, edit rng: random.Rng) -> Partner {
+  var script = List<Phase>(), from_ms = 0
+
+  // Partners that recover together compete for trials.
+  if rng.below(2) == 0 {
+    script.push(Phase { replies: [:stall] })
+    from_ms = 4_000
+  }
+
+  for _ in 0..rng.below(5) {
+    script.push(Phase {
+      from_ms,
+      replies: List.filled_by(rng.between(1, 4), _ => random_reply(edit rng)),
+    })
+
+    from_ms += rng.between(1, 4_000)
+  }
+
+  script.push(Phase { from_ms, replies: [:accept(rng.between(0, 100))] })
+  Partner { name, script }
+}
+
+fn random_outages(policy: Policy, edit rng: random.Rng) -> List<Outage> {
+  List.filled_by(rng.below(20), _ => {
+    pool = Pool.all[rng.below(2)]
+    worker = WorkerId { pool, number: rng.between(1, policy.workers(pool)) }
+    node: Node = if rng.below(6) == 0 { :outbox } else { :worker(worker) }
+    Outage { node, at_ms: rng.below(10_000), for_ms: rng.between(1, 1_000) }
+  })
+}
+
+fn random_scenario(seed: Int) -> Scenario {
+  var rng = random.new(seed)
+  policy = Policy {
+    fast_workers: rng.between(1, 2),
+    fast_senders: rng.between(1, 3),
+    fast_timeout_ms: 300,
+    slow_workers: rng.between(1, 2),
+    slow_senders: rng.between(1, 3),
+    slow_timeout_ms: 600,
+    trial_senders: rng.between(1, 2),
+    timely_ms: 100,
+    strikes: rng.between(1, 3),
+    timely_run: rng.between(1, 4),
+    cooldown_ms: rng.between(1, 500),
+    max_cooldown_ms: 1_500,
+    retry_ms: rng.between(1, 50),
+    max_retry_ms: 300,
+    resend_ms: rng.between(20, 200),
+  }
+
+  partners = List.filled_by(rng.between(1, 6), i => random_partner("p{i}", edit rng))
+  events = List.filled_by(rng.between(1, 10), i => Events {
+    partner: "p{rng.below(partners.size)}",
+    invoice: "INV-{i}",
+    at_ms: rng.below(5_000),
+    count: rng.between(1, 30),
+    every_ms: 100 * rng.below(4),
+  })
+
+  losses = List.filled_by(rng.below(4), _ => Loss {
+    message: MessageKind.all[rng.below(4)],
+    partner: "p{rng.below(partners.size)}",
+    at_ms: rng.below(5_000),
+    count: rng.between(1, 20),
+  })
+
+  network = Conditions {
+    seed,
+    min_delay_ms: 0,
+    max_delay_ms: [0, 10, 200, 3_000][rng.below(4)],  // The longest outlasts a move and a return.
+    loss_percent: 20 * rng.below(4),
+    duplicate_percent: 50 * rng.below(3),
+    partitions: random_outages(policy, edit rng),
+  }
+
+  Scenario { partners, events, policy, network, crashes: random_outages(policy, edit rng), losses }
+}
+
+test "every rule holds in a random scenario" (seed: Int) { _ = audit(random_scenario(seed)) }
+
+test "the random scenarios reach the cases that matter" {
+  var seen = Set<Text>()
+  for seed in 0..300 { seen.add_all(audit(random_scenario(seed))) }
+  expect seen.keys().sorted() == [
+    "crash in a fast call",
+    "crash in a move",
+    "crash in a slow call",
+    "crash in a trial call",
+    "failed trial",
+    "lost events",
+    "lost handover",
+    "lost receipt",
+    "lost stored",
+    "move",
+    "return",
+    "wait for a trial sender",
+  ]
+}
