@@ -11,8 +11,9 @@ pub type Account {
   pub readonly delivered: Size = 0,  // How many events the partner has accepted.
   pub readonly attempts: Size = 0,   // Calls made so far with the first event of the backlog.
 
-  // Milliseconds of sending time by which this partner is ahead of the one that its worker served
-  // last. Since it's relative, it means the same on any worker, and being idle saves up nothing.
+  // Milliseconds of sending time by which this partner is ahead of the least served of its worker's
+  // busy partners. Since it's relative, it means the same on any worker, and being idle saves up
+  // nothing.
   pub readonly used_share: Int = 0,
   pub readonly ready_at: Time = 0,  // No call starts before this.
   pub readonly is_in_call: Bool = false,

@@ -127,7 +127,9 @@ fn Auditor.check_call(edit self, node: Node, call: Call) {
     }
   }
 
-  @clocks[node] = start_tag
+  // The clock keeps up with the least served of the partners that are now in a call.
+  tags = open.map(other => @partners[other.partner].start_tag + call.started - other.started)
+  @clocks[node] = min(start_tag, tags.min() else start_tag)
   @partners[call.partner] = Expected {
     ..partner,
     call,

@@ -211,6 +211,21 @@ fn Worker.next_in_line(self, has_trial_sender: Bool, now: Time) -> PartnerId? {
   best
 }
 
+// The least that any busy partner has used by now, which becomes the new zero for all. Partners in
+// a call count too, or one with short calls would lose its due each time that another went past it.
+fn Worker.least_used_share(self, next: PartnerId, now: Time) -> Int {
+  var least = @used_share(next)
+  for partner, call in @calls {
+    least = min(least, @used_share(partner) - (call.deadline() - now))
+  }
+
+  least
+}
+
+fn Worker.used_share(self, partner: PartnerId) -> Int {
+  @account(partner)?.used_share else panic("a busy partner is held")
+}
+
 // Gives a free sender to the partner that's next in line, if there are both.
 fn Worker.start_call(edit self, now: Time, edit effects: List<Effect>) -> Call? {
   // The call is for the partner's first undelivered event.
@@ -225,9 +240,8 @@ fn Worker.start_call(edit self, now: Time, edit effects: List<Effect>) -> Call? 
   has_trial_sender = @has_trial_sender()
   partner = try @next_in_line(has_trial_sender, now)
 
-  // Used shares are measured from the partner that was served last, which is now this one.
-  lead = @account(partner)?.used_share else panic("the next in line is held")
-  forgive_all(edit @custodies, lead)
+  caught_up = @least_used_share(partner, now)
+  forgive_all(edit @custodies, caught_up)
 
   edit account = held(edit @custodies, partner)
   if has_trial_sender and account.standing.is_due_a_trial(now) {
