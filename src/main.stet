@@ -9,13 +9,14 @@ import ./report { Report }
 import ./scenario { Scenario }
 import ./show
 import ./simulation
+import ./trace
 
-type Format = text | json
+type Format = text | json | trace
 
 // Simulates delivery workers that move slow partners to a pool of their own.
 data Options {
   scenario: cli.File?,     // a JSON file, or else standard input is read
-  format: Format = :text,  // json also lists every event
+  format: Format = :text,  // json lists every event, and trace every step
   seed: Int?,              // use this seed for the network in place of the scenario's
 }
 
@@ -33,6 +34,7 @@ fn output(input: Scenario, format: Format) -> Text {
   match format {
     :text => show.report_text(Report(input, run))
     :json => json.encode(Report(input, run)) + "\n"
+    :trace => trace.trace_text(input, run)
   }
 }
 

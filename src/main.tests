@@ -50,6 +50,21 @@ test "the JSON report lists every event and notification" with scenarios {
   })
 }
 
+test "the trace has a line for each step" with scenarios {
+  with_tool(() => {
+    expect run_command("--format trace", input: stuck).stdout.lines() == [
+      "   0.100s  outbox  ann: #1 published for INV-1",
+      "   0.100s  outbox  ann: #2 published for INV-1",
+      "   0.110s  fast-1  ann: #1 sent, attempt 1",
+      "   2.110s  fast-1  ann: #1 timed out",
+      "   2.110s  fast-1  ann: entered the slow lane",
+      "   2.110s  fast-1  ann: handing over 2 events from #1, 1 attempt, 2.000s of used share",
+      "   2.110s  fast-1  ann: lost message (handover)",
+      "   2.360s  fast-1  ann: lost message (handover)",
+    ]
+  })
+}
+
 test "an empty scenario, and each exit code" with scenarios {
   with_tool(() => {
     expect run_command("", input: `{"partners": [], "events": []}`).stdout
@@ -68,8 +83,9 @@ test "an empty scenario, and each exit code" with scenarios {
 }
 
 test "a partner's name can't send codes to the terminal" with scenarios {
+  format = each("text", "json", "trace")
   with_tool(() => {
-    result = run_command("", input: stuck.replace(`"ann"`, `"a\u001b[2J"`))
+    result = run_command("--format {format}", input: stuck.replace(`"ann"`, `"a\u001b[2J"`))
     expect result.exit_code == 0 and not result.stdout.has(27)
   })
 }
