@@ -7,7 +7,22 @@ import ./protocol { Effect, Envelope, PartnerId }
 // A long queue goes in several messages, so that it isn't copied whole for every resend.
 const batch_size = 256
 
-type Feed { published: Size = 0, unstored: Deque<Event> = Deque() }
+type Feed {
+  published: Size = 0,
+  unstored: Deque<Event> = Deque(),
+  batch: Frozen<List<Event>>? = none,  // The last offer, which its resends share.
+}
+
+fn Feed.next_batch(edit self) -> Frozen<List<Event>> {
+  size = min(@unstored.size, batch_size)
+  if @batch is some(batch) and batch.size == size and batch[0].number == @unstored[0].number {
+    return batch
+  }
+
+  fresh = Frozen.of(List.filled_by(size, i => @unstored[i]))
+  @batch = fresh
+  fresh
+}
 
 pub type Outbox {
   policy: Policy,
@@ -52,8 +67,7 @@ pub fn Outbox.act(edit self, now: Time, edit effects: List<Effect>) {
     if send_at > now { continue }
     send_at = now + @policy.resend_ms
 
-    unstored = @feeds[partner].unstored
-    batch = List.filled_by(min(unstored.size, batch_size), i => unstored[i])
+    batch = @feeds[partner].next_batch()
     for pool in Pool.all {
       to = protocol.home(partner, pool, @policy)
       effects.push(:send(Envelope {

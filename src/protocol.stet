@@ -48,10 +48,10 @@ pub data Call {
 pub fn Call.deadline(self) -> Time { @started + @timeout_ms }
 
 pub type Message =
-  | events(List<Event>)  // From the outbox to a worker.
-  | stored(Int)          // Its answer: the events up to this number are on disk.
-  | handover(Handover)   // From one of a partner's workers to the other.
-  | receipt(Size)        // Its answer: this move is on disk.
+  | events(Frozen<List<Event>>)  // From the outbox to a worker.
+  | stored(Int)                  // Its answer: the events up to this number are on disk.
+  | handover(Handover)           // From one of a partner's workers to the other.
+  | receipt(Size)                // Its answer: this move is on disk.
 
 pub type MessageKind = events | stored | handover | receipt
 
