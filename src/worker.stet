@@ -28,7 +28,8 @@ pub type Worker {
       and account.is_in_call
       and account.standing.lane == call.lane
   }
-  claim @calls.size <= @policy.senders(@id.pool)
+  claim every _, call in @calls { (@id.pool == :fast) == (call.lane == :fast) }
+  claim @calls.size <= if @id.pool == :fast { @policy.fast_senders } else { @policy.slow_senders }
   claim @calls.values().count(call => call.lane == :trial) <= @policy.trial_senders
 
 pub fn Worker.new(id: WorkerId, policy: Policy) -> Worker { Worker { id, policy } }
@@ -163,6 +164,11 @@ fn Worker.has_trial_sender(self) -> Bool {
 }
 
 fn is_ready(account: Account, has_trial_sender: Bool, now: Time) -> Bool {
+  // Nothing holds a healthy partner back but its own open call or its retry's wait.
+  claim if account.standing.lane == :fast {
+    result == (account.backlog.size > 0 and not account.is_in_call and account.ready_at <= now)
+  }
+
   account.is_waiting()
     and account.ready_at <= now
     and (has_trial_sender or account.standing.lane != :trial)
