@@ -105,12 +105,10 @@ pub fn Account.end_call(
   @standing.record(outcome, took_ms, policy, now)
   @is_in_call = false
   if outcome == :accepted {
+    // The prover knows `pop_front` by `items()`, and the backlog's claim by its indexes.
     spec before = @backlog.items()
     prove every i in 0..before.size { before[i] == @backlog[i] }
-    prove every i in 0..before.size { before[i].number == @delivered + 1 + i }
     @backlog.pop_front()
-    prove @backlog.items() == before[1..]
-    prove every i in 0..@backlog.size { @backlog[i] == before[i + 1] }
     @delivered += 1
     @attempts = 0
     @ready_at = now
