@@ -22,3 +22,25 @@ SPEC.md is a brief, so these were decided here. The owner may want another answe
    or is lost.
 6. A partner returns to the fast pool only after the required run of timely replies.
 7. A free sender goes to the waiting partner that has used the least of its share.
+
+## Other rules
+- Partners are dealt out in turn to each pool's workers, in the order listed, and keep those two
+  workers. Shares are equal, and are fair among one worker's partners, not across a pool.
+- A partner has one call open at a time. It hears a notification when the call starts, even if the
+  call then times out, so every attempt after the first counts as a repeat.
+- Used share is how far a partner's sending time is ahead of the least served busy partner's on its
+  worker. Being idle saves up nothing. A tie goes to the partner that has been ready longest.
+- A call that a crash cuts off is an attempt, and uses its whole timeout of share. It's no strike,
+  but the run of timely replies starts again.
+- Timely replies from before a trial don't count toward it. Trials are real deliveries, with the
+  slow timeout, so a partner with no events stays where it is.
+- A partner that's due a trial goes on with ordinary slow calls until a trial sender is free. One
+  that's already on trial waits for one.
+- A return clears the strikes, and the next cooldown is the shortest again.
+- A reply at the very limit is in time, for both `timely_ms` and a timeout.
+- Events that are due together are numbered in the order listed. They're recorded even while the
+  outbox is down, and those after `until_ms` are left out of the report.
+- A partition cuts a node off from the other nodes, but it can still call partners.
+- Lost messages include those that reach a node while it's down.
+- All nodes read one clock, and a node's step is saved whole or not at all.
+- A time in a scenario is at most 10^12 ms, so that sums of times can't overflow.
