@@ -1,5 +1,4 @@
 // These tests run the real main on a simulated machine.
-import tasks
 import server/scenarios { CommandResult, run_command, start_command }
 
 const outage: [u8] = embed "../examples/outage.json"
