@@ -1,5 +1,6 @@
 import ./network { Conditions, Outage }
 import ./policy { Policy }
+import ./report { Report }
 import ./scenario { Events, Loss, Partner }
 import ./scripts { Phase, Reply }
 
@@ -90,4 +91,89 @@ test "a run stops at its deadline if a partner never recovers" {
     == 9_000
   expect run(scene([always_replies("ann", :accept(5))], 1)).ended_at == 15
   expect run(scene([], 1)) == Run { journal: [], ended_at: 0 }
+}
+
+fn steady(name: Str) -> Partner { always_replies(name, :accept(400)) }
+
+const abc: List<Partner> = [steady("a"), steady("b"), steady("c")]
+
+// Each event is a partner's name and a time. There's one fast sender, and a message takes 1 ms.
+fn contest(events: [(Text, Int)], partners: [Partner] = abc) -> Scenario {
+  Scenario {
+    partners,
+    events: events.map(((partner, at_ms)) => Events { partner, invoice: "INV-1", at_ms }),
+    policy: Policy { fast_workers: 1, fast_senders: 1 },
+    network: Conditions { min_delay_ms: 1, max_delay_ms: 1 },
+  }
+}
+
+// Whom each call went to, and when.
+fn turns(scenario: Scenario) -> Text {
+  calls = run(scenario).calls()
+  calls.map(call => "{scenario.partners[call.partner].name} {call.started}").join(", ")
+}
+
+test "a tie goes to the partner that has been ready longest" {
+  expect turns(contest([("a", 0), ("c", 10), ("b", 390)])) == "a 1, c 401, b 801"
+}
+
+test "time with nothing to send doesn't count in a tie" {
+  expect turns(contest([("b", 0), ("c", 1_000), ("a", 2_000), ("c", 2_010), ("b", 2_390)]))
+    == "b 1, c 1001, a 2001, c 2401, b 2801"
+}
+
+test "a smaller used share comes before a longer wait" {
+  expect turns(contest([("c", 0), ("a", 1_000), ("c", 1_010), ("b", 1_390)]))
+    == "c 1, a 1001, b 1401, c 1801"
+}
+
+test "a further event doesn't restart a wait" {
+  expect turns(contest([("a", 0), ("c", 10), ("b", 390), ("c", 395)]))
+    == "a 1, c 401, b 801, c 1201"
+}
+
+test "an event that's offered again doesn't restart a wait" {
+  losses = [Loss { message: :stored, partner: "c" }]  // So c's event arrives again at 261.
+  expect turns(Scenario { ..contest([("a", 0), ("c", 10), ("b", 100)]), losses })
+    == "a 1, c 401, b 801"
+}
+
+test "partners that became ready together go in the order listed" {
+  expect turns(contest([("a", 0), ("c", 10), ("b", 10)])) == "a 1, b 401, c 801"
+}
+
+fn refuses_first(name: Str) -> Partner {
+  Partner { name, script: [Phase { replies: [:refuse(400), :accept(400)] }] }
+}
+
+test "a retry's wait counts from when it's due" {
+  partners = [steady("a"), refuses_first("b"), steady("c")]  // b's retry is due at 1,101.
+  expect turns(contest([("c", 0), ("b", 500), ("a", 900), ("c", 1_200)], partners))
+    == "c 1, b 501, a 901, b 1301, c 1701"
+  expect turns(contest([("c", 0), ("b", 500), ("a", 900), ("c", 1_000)], partners))
+    == "c 1, b 501, a 901, c 1301, b 1701"
+}
+
+test "a crash doesn't restart a wait" {
+  crashes = [Outage { node: fast_1, at_ms: 395, for_ms: 105 }]
+  expect turns(Scenario { ..contest([("a", 0), ("c", 10), ("b", 390)]), crashes })
+    == "a 1, c 500, b 900, a 1300"
+}
+
+test "a partner whose call was cut off has been ready since before that call" {
+  // a's first call uses the whole timeout, as b's does when it's cut off.
+  partners = [always_replies("a", :accept(2_000)), steady("b")]
+  crashes = [Outage { node: fast_1, at_ms: 3_200, for_ms: 100 }]
+  expect turns(Scenario { ..contest([("a", 0), ("b", 3_000), ("a", 3_100)], partners), crashes })
+    == "a 1, b 3001, b 3300, a 3700"
+}
+
+test "a stream of newcomers doesn't pass over a partner that's waiting" {
+  var events = List.filled_by(100, n => ("q{n}", 400 * n))
+  events.push(("w", 10))
+  scenario = contest(events, events.map(((name, _)) => steady(name)))
+
+  later = List.filled_by(99, i => "q{i + 1} {801 + 400 * i}").join(", ")
+  expect turns(scenario) == "q0 1, w 401, {later}"
+  expect Report.new(scenario, run(scenario)).partners[100].events[0].delay_ms == 791
 }
