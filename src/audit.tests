@@ -1,11 +1,12 @@
 // Checks the rules of NOTES.md on whole runs of random scenarios. The auditor reads only the
-// journal, and works out every lane, attempt and share for itself.
+// journal and the events that reach each worker, and works out every lane, attempt, share and wait
+// for itself.
 import random
 import ./accounts { Event }
 import ./lanes { Lane, Outcome }
 import ./network { Conditions, Outage }
 import ./policy { Policy, Pool }
-import ./protocol { Call, Carried, MessageKind, Node, WorkerId }
+import ./protocol { Call, Carried, Envelope, MessageKind, Node, WorkerId }
 import ./scenario { Events, Loss, Partner, Scenario }
 import ./scripts { Phase, Reply }
 import ./simulation { Entry }
@@ -14,10 +15,11 @@ type Expected {
   keeper: Node?,  // None during a move.
   lane: Lane = :fast,
   published: List<Event> = [],
-  known_stored: Int = 0,  // The keeper has at least this many events.
+  stored_at: List<Int> = [],  // When each event first reached a keeper.
   delivered: Int = 0,
   attempts: Int = 0,
   retry_at: Int = 0,
+  last_call_ended: Int = 0,  // A call that's cut off never ends.
   call: Call? = none,
   replies: Text = "",  // Since it entered its lane: + is timely, - is bad and x was cut off.
   cooldown: Int = 0,
@@ -27,6 +29,12 @@ type Expected {
   // Shares are modelled as in start-time fair queueing, by tags on each worker's virtual clock.
   start_tag: Int = 0,
   tag: Int = 0,
+}
+
+// From when the partner has an event, no open call and no retry to wait for, if that's known yet.
+fn Expected.ready_from(self) -> Int? {
+  if @call is not none { return none }
+  max(try @stored_at.get(@delivered), max(@last_call_ended, @retry_at))
 }
 
 type Auditor {
@@ -44,7 +52,12 @@ fn audit(scenario: Scenario) -> Set<Text> {
   })
 
   var auditor = Auditor { policy: scenario.policy, partners }
-  for entry in simulation.run(scenario).journal { auditor.check(entry) }
+  for step in simulation.steps(scenario) {
+    match step {
+      :logged(entry) => auditor.check(entry)
+      :arrived(envelope, at) => auditor.note_arrival(envelope, at)
+    }
+  }
 
   // Every partner recovers in the end, so nothing may be left over.
   for id, partner in auditor.partners {
@@ -54,6 +67,15 @@ fn audit(scenario: Scenario) -> Set<Text> {
   }
 
   auditor.seen
+}
+
+fn Auditor.note_arrival(edit self, envelope: Envelope, now: Int) {
+  :events(events) = envelope.message else return
+  edit partner = @partners[envelope.partner]
+  if partner.keeper != envelope.to { return }
+  for event in events.value {
+    if event.number == partner.stored_at.size + 1 { partner.stored_at.push(now) }
+  }
 }
 
 fn Auditor.check(edit self, entry: Entry) {
@@ -74,8 +96,7 @@ fn Auditor.check(edit self, entry: Entry) {
       expect partner.keeper == node and partner.call is none
       expect carried.next_event == partner.delivered + 1 and carried.attempts == partner.attempts
       expect carried.used_share_ms == max(partner.tag - @clocks.get_or_insert(node, 0), 0)
-      expect partner.delivered + carried.backlog >= partner.known_stored
-      partner.known_stored = partner.delivered + carried.backlog
+      expect partner.delivered + carried.backlog == partner.stored_at.size
       partner.keeper = none
       partner.carried = carried
     }
@@ -111,19 +132,25 @@ fn Auditor.check_call(edit self, node: Node, call: Call) {
   // Events go in order, and a repeat has the same number.
   expect call.event == partner.published[partner.delivered]
   expect call.event.number == partner.delivered + 1 and call.attempt == partner.attempts + 1
-  expect call.started >= partner.retry_at
+  ready_from = partner.ready_from() else panic("the event hasn't reached the worker")
+  expect call.started >= ready_from
 
-  // No other partner that could have been called has used less.
+  // Of the partners that could have been called, this one has used least, then has been ready
+  // longest, and then is listed first.
   start_tag = max(partner.tag, @clocks.get_or_insert(node, 0))
-  for other in @partners {
+  for other_id, other in @partners {
     if other.keeper == node and other.lane == :trial and other.call is none and not has_trial_room {
       @seen.add("wait for a trial sender")
     }
 
-    is_waiting =
-      other.keeper == node and other.call is none and other.known_stored > other.delivered
-    if is_waiting and other.retry_at <= call.started and (other.lane != :trial or has_trial_room) {
-      expect max(other.tag, @clocks[node]) >= start_tag
+    other_from = other.ready_from() else continue
+    if other_id == call.partner or other.keeper != node or other_from > call.started { continue }
+    if other.lane == :trial and not has_trial_room { continue }
+
+    other_tag = max(other.tag, @clocks[node])
+    expect (start_tag, ready_from, call.partner) < (other_tag, other_from, other_id)
+    if other_tag == start_tag {
+      @seen.add(if other_from == ready_from { "equal wait" } else { "{id.pool.name} tie" })
     }
   }
 
@@ -134,7 +161,6 @@ fn Auditor.check_call(edit self, node: Node, call: Call) {
     ..partner,
     call,
     attempts: call.attempt,
-    known_stored: max(partner.known_stored, call.event.number),
     start_tag,
     tag: start_tag + call.timeout_ms,
   }
@@ -146,6 +172,7 @@ fn Auditor.check_end(edit self, call: Call, outcome: Outcome, now: Int) {
   timeout = if partner.lane == :fast { @policy.fast_timeout_ms } else { @policy.slow_timeout_ms }
   expect partner.call == call and took <= timeout and (outcome != :timed_out or took == timeout)
   partner.call = none
+  partner.last_call_ended = now
   partner.tag = partner.start_tag + took
   if outcome == :accepted {
     partner.delivered += 1
@@ -284,13 +311,16 @@ test "the random scenarios reach the cases that matter" {
     "crash in a move",
     "crash in a slow call",
     "crash in a trial call",
+    "equal wait",
     "failed trial",
+    "fast tie",
     "lost events",
     "lost handover",
     "lost receipt",
     "lost stored",
     "move",
     "return",
+    "slow tie",
     "wait for a trial sender",
   ]
 }
