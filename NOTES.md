@@ -21,7 +21,9 @@ SPEC.md is a brief, so these were decided here. The owner may want another answe
 5. A partner is never served by two workers at once, and never left with none, whatever crashes
    or is lost.
 6. A partner returns to the fast pool only after the required run of timely replies.
-7. A free sender goes to the waiting partner that has used the least of its share.
+7. A free sender goes to the ready partner that has used the least of its share.
+8. Among equal shares, nobody is served ahead of a partner that has been ready longer and could use
+   that sender.
 
 ## Other rules
 - Partners are dealt out in turn to each pool's workers, in the order listed, and keep those two
@@ -29,7 +31,13 @@ SPEC.md is a brief, so these were decided here. The owner may want another answe
 - A partner has one call open at a time. It hears a notification when the call starts, even if the
   call then times out, so every attempt after the first counts as a repeat.
 - Used share is how far a partner's sending time is ahead of the least served busy partner's on its
-  worker. Being idle saves up nothing. A tie goes to the partner that has been ready longest.
+  worker. Being idle saves up nothing.
+- A partner is ready from the moment that it has an event at its worker, no open call and no retry
+  left to wait for. Time with nothing to send doesn't count.
+- A wait isn't restarted by further or repeated events, a move, a crash or waiting for a trial
+  sender. A partner whose call a crash cut off is ready from the same moment as before that call.
+- Of partners with equal shares that became ready in the same millisecond, the one listed first in
+  `partners` goes first.
 - A call that a crash cuts off is an attempt, and uses its whole timeout of share. It's no strike,
   but the run of timely replies starts again.
 - Timely replies from before a trial don't count toward it. Trials are real deliveries, with the

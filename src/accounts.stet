@@ -15,7 +15,10 @@ pub type Account {
   // busy partners. Since it's relative, it means the same on any worker, and being idle saves up
   // nothing.
   pub readonly used_share: Int = 0,
-  pub readonly ready_at: Time = 0,  // No call starts before this.
+
+  // When the partner became ready to send the first event of its backlog, or will once its retry is
+  // due. No call starts before this. It means nothing while the backlog is empty.
+  pub readonly ready_at: Time = 0,
   pub readonly is_in_call: Bool = false,
   pub readonly standing: Standing = Standing.new(),
 }
@@ -34,12 +37,17 @@ pub fn Account.new() -> Account {
 pub fn Account.stored(self) -> Int { @delivered + @backlog.size }
 
 // Adds the event if it's the next in order. Any other is a duplicate, or will be offered again.
-pub fn Account.store(edit self, event: Event) {
+pub fn Account.store(edit self, event: Event, now: Time) {
   claim @stored() == old @stored() + if event.number == old @stored() + 1 { 1 } else { 0 }
   claim every i in 0..old @backlog.size { @backlog[i] == (old @backlog)[i] }
-  claim identical(self, Account { ..old self, backlog: @backlog })
+  claim identical(self, Account { ..old self, backlog: @backlog, ready_at: @ready_at })
 
-  if event.number == @stored() + 1 { @backlog.push_back(event) }
+  // A wait begins when there's first something to send, and no other offer restarts it.
+  claim @ready_at == if old @backlog.size == 0 and @backlog.size > 0 { now } else { old @ready_at }
+
+  if event.number != @stored() + 1 { return }
+  if @backlog.is_empty() { @ready_at = now }
+  @backlog.push_back(event)
 }
 
 // Whether there's an event to send, now or when its retry is due.

@@ -2,7 +2,7 @@ const rules = Policy { retry_ms: 100 }
 
 fn offered(numbers: [Size]) -> Account {
   var account = Account.new()
-  for number in numbers { account.store(Event { number, invoice: "INV-{number}" }) }
+  for number in numbers { account.store(Event { number, invoice: "INV-{number}" }, 0) }
   account
 }
 

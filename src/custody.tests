@@ -2,7 +2,7 @@ import ./accounts { Event }
 
 fn holding_one_event() -> Custody {
   var account = Account.new()
-  account.store(Event { number: 1, invoice: "INV-1" })
+  account.store(Event { number: 1, invoice: "INV-1" }, 0)
   Custody.holding(account)
 }
 

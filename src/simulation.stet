@@ -169,7 +169,7 @@ fn World.deliver(edit self, envelope: Envelope) {
   var effects = List<Effect>()
   match envelope.to {
     :outbox => @outbox.receive(envelope, @now)
-    :worker(id) => @workers[id].receive(envelope, edit effects)
+    :worker(id) => @workers[id].receive(envelope, @now, edit effects)
   }
 
   @carry_out(envelope.to, effects)

@@ -47,10 +47,10 @@ pub fn Worker.account(self, partner: PartnerId) -> read Account? {
   (try @custodies.get(partner)).account()
 }
 
-pub fn Worker.receive(edit self, envelope: Envelope, edit effects: List<Effect>) {
+pub fn Worker.receive(edit self, envelope: Envelope, now: Time, edit effects: List<Effect>) {
   partner = envelope.partner
   match envelope.message {
-    :events(events) => if @store(partner, events) is some(count) {
+    :events(events) => if @store(partner, events, now) is some(count) {
       effects.push(@send(envelope.from, partner, :stored(count)))
     }
     :handover(handover) => {
@@ -149,9 +149,9 @@ fn Worker.take_over(edit self, partner: PartnerId, handover: Handover) -> Bool {
 }
 
 // Returns how many of the partner's events are now stored, or none if it isn't held here.
-fn Worker.store(edit self, partner: PartnerId, events: [Event]) -> Int? {
+fn Worker.store(edit self, partner: PartnerId, events: [Event], now: Time) -> Int? {
   edit account = try enrolled(edit @custodies, partner).account()
-  for event in events { account.store(event) }
+  for event in events { account.store(event, now) }
   account.stored()
 }
 

@@ -13,7 +13,7 @@ fn fast_worker(backlogs: [Size], policy: Policy = rules) -> Worker {
   var worker = Worker.new(WorkerId { pool: :fast, number: 1 }, policy)
   for partner, size in backlogs {
     worker.enroll(partner)
-    _ = worker.store(partner, events(1, size))
+    _ = worker.store(partner, events(1, size), 0)
   }
 
   worker
@@ -50,7 +50,7 @@ test "partners that take no time take turns" {
 test "a partner that was idle hasn't saved up a burst" {
   var worker = fast_worker([50, 0]), now = 0
   _ = worker.serve([100, 100], 20, edit now)
-  _ = worker.store(1, events(1, 20))
+  _ = worker.store(1, events(1, 20), now)
   expect worker.serve([100, 100], 6, edit now) == [1, 0, 1, 0, 1, 0]
 }
 
@@ -69,7 +69,7 @@ test "a retry waits, and the last strike takes the partner off the worker" {
   expect worker.end_call(0, :refused, 10) == :fast
   expect worker.start(109) is none and worker.start(110)?.attempt == 2
   expect worker.end_call(0, :refused, 120) == :slow
-  expect worker.start(60_000) is none and worker.store(0, events(6, 6)) is none
+  expect worker.start(60_000) is none and worker.store(0, events(6, 6), 60_000) is none
 }
 
 fn Worker.acts(edit self, now: Time) -> List<Effect> {
@@ -78,9 +78,9 @@ fn Worker.acts(edit self, now: Time) -> List<Effect> {
   effects
 }
 
-fn Worker.receives(edit self, envelope: Envelope) -> List<Effect> {
+fn Worker.receives(edit self, envelope: Envelope, now: Time) -> List<Effect> {
   var effects = List<Effect>()
-  @receive(envelope, edit effects)
+  @receive(envelope, now, edit effects)
   effects
 }
 
@@ -134,15 +134,15 @@ test "a handover is repeated, even after a crash, until its receipt comes" {
   fast.restart(4_400)
   expect sent(fast.acts(4_400)) is [Envelope { message: :handover(Handover { move: 1, .. }), .. }]
 
-  receipt = sent(slow.receives(handover))[0]
-  expect slow.receives(handover) is [:send(Envelope { message: :receipt(1), .. })]
-  _ = fast.receives(receipt)
+  receipt = sent(slow.receives(handover, 4_400))[0]
+  expect slow.receives(handover, 4_400) is [:send(Envelope { message: :receipt(1), .. })]
+  _ = fast.receives(receipt, 4_400)
   expect fast.acts(5_000).is_empty() and fast.next_wake(5_000) is none
 }
 
 test "the slow worker goes on with the same event, retry count and used share" {
   var fast = fast_worker([5]), slow = slow_worker(1)
-  arrival = notes(slow.receives(fast.strike_out()))
+  arrival = notes(slow.receives(fast.strike_out(), 4_100))
   state = Carried { next_event: 1, backlog: 5, attempts: 2, used_share_ms: 2_000 }
   expect arrival == [:took_over(state)]
   expect slow.acts(4_100).is_empty() and slow.next_wake(4_100) == 4_300
