@@ -197,3 +197,12 @@ test "a stream of newcomers doesn't pass over a partner that's waiting" {
   expect turns(scenario) == "q0 1, w 401, {later}"
   expect Report.new(scenario, run(scenario)).partners[100].events[0].delay_ms == 791
 }
+
+test "an event that takes no time to arrive ties with a retry that's due in that millisecond" {
+  instant = Conditions { min_delay_ms: 0, max_delay_ms: 0 }
+  events: List<(Text, Int)> = [("a", 0), ("b", 400), ("a", 1_000)]  // b's retry is due at 1,000.
+  expect turns(Scenario { ..contest(events, [steady("a"), refuses_first("b")]), network: instant })
+    == "a 0, b 400, a 1000, b 1400"
+  expect turns(Scenario { ..contest(events, [refuses_first("b"), steady("a")]), network: instant })
+    == "a 0, b 400, b 1000, a 1400"
+}
