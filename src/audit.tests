@@ -41,6 +41,7 @@ type Auditor {
   policy: Policy,
   partners: List<Expected>,
   clocks: Map<Node, Int> = Map(),
+  last_called: Map<Node, Int> = Map(),  // When each worker last gave out a sender.
   down: Set<Node> = Set(),
   seen: Set<Text> = Set(),  // The interesting things that the run had.
 }
@@ -55,7 +56,7 @@ fn audit(scenario: Scenario) -> Set<Text> {
   for step in simulation.steps(scenario) {
     match step {
       :logged(entry) => auditor.check(entry)
-      :arrived(envelope, at) => auditor.note_arrival(envelope, at)
+      :arrived(envelope, at) => auditor.check_arrival(envelope, at)
     }
   }
 
@@ -69,8 +70,12 @@ fn audit(scenario: Scenario) -> Set<Text> {
   auditor.seen
 }
 
-fn Auditor.note_arrival(edit self, envelope: Envelope, now: Int) {
+fn Auditor.check_arrival(edit self, envelope: Envelope, now: Int) {
   :events(events) = envelope.message else return
+
+  // No event comes too late to compete for the senders that are given out in its own millisecond.
+  expect @last_called.get(envelope.to) != now
+
   edit partner = @partners[envelope.partner]
   if partner.keeper != envelope.to { return }
   for event in events.value {
@@ -157,6 +162,7 @@ fn Auditor.check_call(edit self, node: Node, call: Call) {
   // The clock keeps up with the least served of the partners that are now in a call.
   tags = open.map(other => @partners[other.partner].start_tag + call.started - other.started)
   @clocks[node] = min(start_tag, tags.min() else start_tag)
+  @last_called[node] = call.started
   @partners[call.partner] = Expected {
     ..partner,
     call,
