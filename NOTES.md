@@ -38,6 +38,8 @@ SPEC.md is a brief, so these were decided here. The owner may want another answe
   sender. A partner whose call a crash cut off is ready from the same moment as before that call.
 - Of partners with equal shares that became ready in the same millisecond, the one listed first in
   `partners` goes first.
+- A worker has all of a millisecond's events before it gives out a sender, even with no network
+  delay. A partner that's being moved can't use a sender until its handover has been taken.
 - A call that a crash cuts off is an attempt, and uses its whole timeout of share. It's no strike,
   but the run of timely replies starts again.
 - Timely replies from before a trial don't count toward it. Trials are real deliveries, with the

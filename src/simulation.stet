@@ -30,13 +30,15 @@ type Action =
   | wake(Node)
 
 // The order within one millisecond. Faults come first, and nodes act last, on all that has reached
-// them. So a reply at the very deadline counts.
-table rank(action: Action) -> Int {
-  :lose(_) or :crash(_)         => 0
-  :restart(_)                   => 1
-  :publish(_, _)                => 2
-  :arrive(_) or :reply(_, _, _) => 3
-  :wake(_)                      => 4
+// them. So a reply at the very deadline counts. If messages can take no time, the outbox acts
+// before the workers, so that they have that millisecond's events when they give out senders.
+table rank(action: Action, min_delay_ms: Int) -> Int {
+  :lose(_) or :crash(_)         | _ => 0
+  :restart(_)                   | _ => 1
+  :publish(_, _)                | _ => 2
+  :arrive(_) or :reply(_, _, _) | _ => 3
+  :wake(:outbox)                | 0 => 4
+  :wake(_)                      | _ => 5
 }
 
 type Scheduled { at: Time, rank: Int, order: Int, action: Action }
@@ -229,7 +231,8 @@ fn World.wake(edit self, node: Node, time: Time) {
 fn World.schedule(edit self, at: Time, take action: Action) {
   @scheduled_count += 1
   order = if action is :publish(series, _) { series } else { @scheduled_count }
-  @agenda.push(Scheduled { at, rank: rank(action), order, action }, comes_before)
+  min_delay_ms = @scenario.network.min_delay_ms
+  @agenda.push(Scheduled { at, rank: rank(action, min_delay_ms), order, action }, comes_before)
 }
 
 fn World.log(edit self, node: Node, take happening: Happening) {
