@@ -109,6 +109,9 @@ pub fn Account.end_call(
     identical(@backlog, old @backlog) and @attempts == old @attempts
   }
 
+  // The next wait begins at once, or when the retry is due.
+  claim @ready_at == if outcome == :accepted { now } else { now + policy.retry_delay(@attempts) }
+
   @forgive(timeout_ms - took_ms)
   @standing.record(outcome, took_ms, policy, now)
   @is_in_call = false

@@ -174,6 +174,45 @@ test "a retry's wait counts from when it's due" {
     == "c 1, b 501, a 901, c 1301, b 1701"
 }
 
+test "a move doesn't restart a wait" {
+  // Each is moved for its first reply, and c holds the slow sender until 5,601. The retries of b
+  // and a are due at 1,001 and 1,401, but b's handover arrives only at 1,802.
+  c = Partner { name: "c", script: [Phase { replies: [:refuse(400), :accept(5_000)] }] }
+  scenario = Scenario {
+    ..contest([("c", 0), ("b", 10), ("a", 20)], [refuses_first("a"), refuses_first("b"), c]),
+    policy: Policy { fast_workers: 1, fast_senders: 1, slow_senders: 1, strikes: 1 },
+    losses: [Loss { message: :handover, partner: "b", count: 4 }],
+  }
+
+  expect turns(scenario) == "c 1, b 401, c 601, a 801, b 5601, a 6001"
+}
+
+// It refuses at once for the first 200 ms, and then accepts after this long.
+fn starts_badly(name: Str, reply_ms: Int) -> Partner {
+  Partner {
+    name,
+    script: [Phase { replies: [:refuse(0)] }, Phase { from_ms: 200, replies: [:accept(reply_ms)] }],
+  }
+}
+
+test "waiting for a trial sender doesn't restart a wait" {
+  // b is on trial, and is ready again at 306, but c has the trial sender until 701. So d takes the
+  // other sender, and a, which is ready at 321, has to wait too. Neither a nor b has used any
+  // share.
+  partners = [
+    starts_badly("a", 0),
+    starts_badly("b", 0),
+    starts_badly("c", 400),
+    starts_badly("d", 900),
+  ]
+  scenario = Scenario {
+    ..contest([("b", 0), ("c", 100), ("d", 110), ("a", 120), ("b", 305)], partners),
+    policy: Policy { strikes: 1, cooldown_ms: 1 },
+  }
+
+  expect turns(scenario) == "b 1, c 101, d 111, a 121, b 201, c 301, d 311, b 701, a 701"
+}
+
 test "a crash doesn't restart a wait" {
   crashes = [Outage { node: fast_1, at_ms: 395, for_ms: 105 }]
   expect turns(Scenario { ..contest([("a", 0), ("c", 10), ("b", 390)]), crashes })

@@ -164,8 +164,8 @@ fn Worker.has_trial_sender(self) -> Bool {
 }
 
 fn is_ready(account: Account, has_trial_sender: Bool, now: Time) -> Bool {
-  // Nothing holds a healthy partner back but its own open call or its retry's wait.
-  claim if account.standing.lane == :fast {
+  // Nothing holds a partner back but its own open call, its retry's wait or the limit on trials.
+  claim if has_trial_sender or account.standing.lane != :trial {
     result == (account.backlog.size > 0 and not account.is_in_call and account.ready_at <= now)
   }
 
@@ -175,38 +175,42 @@ fn is_ready(account: Account, has_trial_sender: Bool, now: Time) -> Bool {
 }
 
 // Returns the ready partner with the least used share. Of several, it's the one that has been ready
-// longest.
+// longest, and then the one that's listed first.
 fn Worker.next_in_line(self, has_trial_sender: Bool, now: Time) -> PartnerId? {
   claim if result is some(partner) {
     @account(partner) is some(chosen) and is_ready(chosen, has_trial_sender, now)
   }
 
-  claim every _, custody in @custodies {
+  claim every rival, custody in @custodies {
     if custody.place is :held(other) and is_ready(other, has_trial_sender, now) {
       result is some(partner)
         and @account(partner) is some(chosen)
         and chosen.used_share <= other.used_share
+        and if chosen.used_share == other.used_share {
+          chosen.ready_at <= other.ready_at
+            and if chosen.ready_at == other.ready_at { partner <= rival }
+        }
     }
   }
 
-  var best: PartnerId? = none, best_rank = (0, 0)
+  var best: PartnerId? = none, best_rank = (0, 0, 0)
   for partner, custody in @custodies {
     invariant if best is some(leader) {
       @account(leader) is some(chosen)
         and is_ready(chosen, has_trial_sender, now)
-        and chosen.used_share == best_rank.0
+        and best_rank == (chosen.used_share, chosen.ready_at, leader)
     }
 
     invariant every seen, kept in @custodies {
       if not _rest.has(seen) and kept.place is :held(other) {
         if is_ready(other, has_trial_sender, now) {
-          best is not none and best_rank.0 <= other.used_share
+          best is not none and best_rank <= (other.used_share, other.ready_at, seen)
         }
       }
     }
 
     if custody.place is :held(account) and is_ready(account, has_trial_sender, now) {
-      rank = (account.used_share, account.ready_at)
+      rank = (account.used_share, account.ready_at, partner)
       if best is none or rank < best_rank {
         best = partner
         best_rank = rank
@@ -318,6 +322,7 @@ spec fn is_forgiven(before: Custody, after: Custody, ms: Int) -> Bool {
     and account.used_share == max(was.used_share - ms, 0)
     and account.delivered == was.delivered
     and account.attempts == was.attempts
+    and account.ready_at == was.ready_at
     and account.is_in_call == was.is_in_call
     and account.standing.lane == was.standing.lane
 }
