@@ -1,17 +1,7 @@
 # Notes
 
 ## Open questions
-SPEC.md is a brief, so these were decided here. The owner may want another answer.
-
-- **When is a partner slow?** From the reply that earns its last allowed strike. Nobody can know
-  sooner, so until then it uses one fast sender at a time, for no longer than the fast timeout.
-- **Where do trials run, and what limits them?** In the slow pool, since a partner on trial is
-  still a slow one. A trial waits for a cooldown, ends at the first bad reply, and may use only a
-  set number of a worker's senders.
-- **Does a crash lose a worker's disk?** No. A worker loses its calls and timers, and comes back
-  with what it saved. Its partners wait for it, and no other worker stands in.
-- **Is an event ever given up on?** No. It's retried until the run ends, and the events behind it
-  wait.
+None.
 
 ## Rules that must always hold
 1. A slow partner never takes a sender that's reserved for healthy ones.
@@ -24,6 +14,13 @@ SPEC.md is a brief, so these were decided here. The owner may want another answe
 7. A free sender goes to the ready partner that has used the least of its share.
 8. Among equal shares, nobody is served ahead of a partner that has been ready longer and could use
    that sender.
+9. A partner is slow from the reply that earns its last allowed strike. Until then it uses one fast
+   sender at a time, for no longer than the fast timeout.
+10. Trials run in the slow pool. A trial waits for a cooldown, ends at the first bad reply, and may
+    use only a set number of a worker's senders.
+11. A crash loses a worker's calls and timers, and it comes back with what it saved. Its partners
+    wait for it, and no other worker stands in.
+12. No event is given up on. It's retried until the run ends, and the events behind it wait.
 
 ## Other rules
 - Partners are dealt out in turn to each pool's workers, in the order listed, and keep those two
