@@ -52,8 +52,13 @@ fn audit(scenario: Scenario) -> Set<Text> {
     Expected { keeper: :worker(WorkerId { pool: :fast, number }) }
   })
 
+  // What's audited is the whole of the run that the command makes.
+  (run, steps) = simulation.run_in_steps(scenario)
+  expect run == simulation.run(scenario)
+  expect steps.filter_map(step => if step is :logged(entry) { entry } else { none }) == run.journal
+
   var auditor = Auditor { policy: scenario.policy, partners }
-  for step in simulation.steps(scenario) {
+  for step in steps {
     match step {
       :logged(entry) => auditor.check(entry)
       :arrived(envelope, at) => auditor.check_arrival(envelope, at)

@@ -64,11 +64,17 @@ type World {
 
 // Runs until nothing is left to do, or to the scenario's deadline.
 pub fn run(scenario: Scenario) -> Run {
+  run_watched(scenario, (_, _) => {})
+}
+
+// Calls `watch` just before each action, so that tests can see what the journal leaves out.
+fn run_watched(scenario: Scenario, watch: fn(World, Action)) -> Run {
   var world = World.new(scenario)
   deadline = scenario.deadline()
   while world.agenda.peek() is some(first) and first.at <= deadline {
     next = world.agenda.pop(comes_before) else panic("it was just seen")
     world.now = next.at
+    watch(world, next.action)
     world.perform(next.action)
   }
 

@@ -10,21 +10,19 @@ const slow_1: Node = :worker(WorkerId { pool: :slow, number: 1 })
 // A journal entry, or a message that reached a node that was up, which the journal leaves out.
 pub type Step = logged(Entry) | arrived(Envelope, at: Time)
 
-// Runs a scenario for src/audit.tests, and returns its steps in order.
-pub fn steps(scenario: Scenario) -> List<Step> {
-  var world = World.new(scenario), seen = List<Step>()
-  deadline = scenario.deadline()
-  while world.agenda.pop(comes_before) is some(next) and next.at <= deadline {
-    if next.action is :arrive(envelope) and not world.is_down(envelope.to) {
-      seen.push(:arrived(envelope, next.at))
+// Runs a scenario for src/audit.tests, and returns the run with its steps in order.
+pub fn run_in_steps(scenario: Scenario) -> (Run, List<Step>) {
+  var steps = List<Step>(), logged = 0
+  watched = run_watched(scenario, (world, action) => {
+    for entry in world.journal[logged..] { steps.push(:logged(entry)) }
+    logged = world.journal.size
+    if action is :arrive(envelope) and not world.is_down(envelope.to) {
+      steps.push(:arrived(envelope, world.now))
     }
+  })
 
-    world.now = next.at
-    world.perform(next.action)
-    for entry in replace(edit world.journal, []) { seen.push(:logged(entry)) }
-  }
-
-  seen
+  for entry in watched.journal[logged..] { steps.push(:logged(entry)) }
+  (watched, steps)
 }
 
 fn always_replies(name: Str, reply: Reply) -> Partner {
