@@ -1,14 +1,12 @@
 // Checks the rules of NOTES.md on whole runs of random scenarios. The auditor reads only the
 // journal and the events that reach each worker, and works out every lane, attempt, share and wait
 // for itself.
-import random
 import ./accounts { Event }
+import ./drawn { Delays, random_scenario, with_delays }
 import ./lanes { Lane, Outcome }
-import ./network { Conditions, Outage }
-import ./policy { Policy, Pool }
-import ./protocol { Call, Carried, Envelope, MessageKind, Node, WorkerId }
-import ./scenario { Events, Loss, Partner, Scenario }
-import ./scripts { Phase, Reply }
+import ./policy { Policy }
+import ./protocol { Call, Carried, Envelope, Node, WorkerId }
+import ./scenario { Scenario }
 import ./simulation { Entry }
 
 type Expected {
@@ -223,100 +221,17 @@ fn Auditor.check_crash(edit self, node: Node) {
   }
 }
 
-fn random_reply(edit rng: random.Rng) -> Reply {
-  match rng.below(8) {
-    0 => :stall
-    1 => :refuse(rng.between(0, 400))
-    2 => :accept(100 * rng.between(1, 7))  // These fall exactly on the limits.
-    3 => :accept(rng.between(0, 700))
-    else => :accept(rng.between(0, 100))
-  }
+test "every rule holds in a random scenario" (seed: Int) {
+  for delays in Delays.all { _ = audit(with_delays(random_scenario(seed), delays)) }
 }
 
-fn random_partner(name: Str, edit rng: random.Rng) -> Partner {
-  var script = List<Phase>(), from_ms = 0
-
-  // Partners that recover together compete for trials.
-  if rng.below(2) == 0 {
-    script.push(Phase { replies: [:stall] })
-    from_ms = 4_000
-  }
-
-  for _ in 0..rng.below(5) {
-    script.push(Phase {
-      from_ms,
-      replies: List.filled_by(rng.between(1, 4), _ => random_reply(edit rng)),
-    })
-
-    from_ms += rng.between(1, 4_000)
-  }
-
-  script.push(Phase { from_ms, replies: [:accept(rng.between(0, 100))] })
-  Partner { name, script }
-}
-
-fn random_outages(policy: Policy, edit rng: random.Rng) -> List<Outage> {
-  List.filled_by(rng.below(20), _ => {
-    pool = Pool.all[rng.below(2)]
-    worker = WorkerId { pool, number: rng.between(1, policy.workers(pool)) }
-    node: Node = if rng.below(6) == 0 { :outbox } else { :worker(worker) }
-    Outage { node, at_ms: rng.below(10_000), for_ms: rng.between(1, 1_000) }
-  })
-}
-
-fn random_scenario(seed: Int) -> Scenario {
-  var rng = random.new(seed)
-  policy = Policy {
-    fast_workers: rng.between(1, 2),
-    fast_senders: rng.between(1, 3),
-    fast_timeout_ms: 300,
-    slow_workers: rng.between(1, 2),
-    slow_senders: rng.between(1, 3),
-    slow_timeout_ms: 600,
-    trial_senders: rng.between(1, 2),
-    timely_ms: 100,
-    strikes: rng.between(1, 3),
-    timely_run: rng.between(1, 4),
-    cooldown_ms: rng.between(1, 500),
-    max_cooldown_ms: 1_500,
-    retry_ms: rng.between(1, 50),
-    max_retry_ms: 300,
-    resend_ms: rng.between(20, 200),
-  }
-
-  partners = List.filled_by(rng.between(1, 6), i => random_partner("p{i}", edit rng))
-  events = List.filled_by(rng.between(1, 10), i => Events {
-    partner: "p{rng.below(partners.size)}",
-    invoice: "INV-{i}",
-    at_ms: rng.below(5_000),
-    count: rng.between(1, 30),
-    every_ms: 100 * rng.below(4),
-  })
-
-  losses = List.filled_by(rng.below(4), _ => Loss {
-    message: MessageKind.all[rng.below(4)],
-    partner: "p{rng.below(partners.size)}",
-    at_ms: rng.below(5_000),
-    count: rng.between(1, 20),
-  })
-
-  network = Conditions {
-    seed,
-    min_delay_ms: 0,
-    max_delay_ms: [0, 10, 200, 3_000][rng.below(4)],  // The longest outlasts a move and a return.
-    loss_percent: 20 * rng.below(4),
-    duplicate_percent: 50 * rng.below(3),
-    partitions: random_outages(policy, edit rng),
-  }
-
-  Scenario { partners, events, policy, network, crashes: random_outages(policy, edit rng), losses }
-}
-
-test "every rule holds in a random scenario" (seed: Int) { _ = audit(random_scenario(seed)) }
-
-test "the random scenarios reach the cases that matter" {
+test "the random scenarios reach the cases that matter, whatever the least delay" {
+  delays = each(Delays.all)
   var seen = Set<Text>()
-  for seed in 0..300 { seen.add_all(audit(random_scenario(seed))) }
+  for seed in 0..300 {
+    seen.add_all(audit(with_delays(random_scenario(seed), delays)))
+  }
+
   expect seen.keys().sorted() == [
     "crash in a fast call",
     "crash in a move",
