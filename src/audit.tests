@@ -38,6 +38,7 @@ fn Expected.ready_from(self) -> Int? {
 type Auditor {
   policy: Policy,
   partners: List<Expected>,
+  now: Int = 0,
   clocks: Map<Node, Int> = Map(),
   last_called: Map<Node, Int> = Map(),  // When each worker last gave out a sender.
   down: Set<Node> = Set(),
@@ -57,11 +58,14 @@ fn audit(scenario: Scenario) -> Set<Text> {
 
   var auditor = Auditor { policy: scenario.policy, partners }
   for step in steps {
+    auditor.advance_to(step.time())
     match step {
       :logged(entry) => auditor.check(entry)
       :arrived(envelope, at) => auditor.check_arrival(envelope, at)
     }
   }
+
+  auditor.advance_to(scenario.deadline() + 1)
 
   // Every partner recovers in the end, so nothing may be left over.
   for id, partner in auditor.partners {
@@ -71,6 +75,25 @@ fn audit(scenario: Scenario) -> Set<Text> {
   }
 
   auditor.seen
+}
+
+// Nothing happens between the last step and `time`, so nothing may be due before it.
+fn Auditor.advance_to(edit self, time: Int) {
+  expect time >= @now
+  if time == @now { return }
+
+  for partner in @partners {
+    node = partner.keeper else continue
+    if partner.call is some(call) { expect time <= call.started + @timeout(partner.lane) }
+    ready_from = partner.ready_from() else continue
+    if ready_from >= time or @down.has(node) { continue }
+
+    // A partner that's ready waits only while every sender that it could use is taken.
+    expect not @has_free_sender(node) or (partner.lane == :trial and not @has_trial_room(node))
+    @seen.add(if @has_free_sender(node) { "sender that a trial can't use" } else { "all busy" })
+  }
+
+  @now = time
 }
 
 fn Auditor.check_arrival(edit self, envelope: Envelope, now: Int) {
@@ -124,6 +147,19 @@ fn Auditor.open_calls(self, node: Node) -> List<Call> {
   @partners.filter(partner => partner.keeper == node).filter_map(partner => partner.call)
 }
 
+fn Auditor.has_free_sender(self, node: Node) -> Bool {
+  is_fast = node is :worker(WorkerId { pool: :fast, .. })
+  @open_calls(node).size < if is_fast { @policy.fast_senders } else { @policy.slow_senders }
+}
+
+fn Auditor.has_trial_room(self, node: Node) -> Bool {
+  @open_calls(node).count(call => call.lane == :trial) < @policy.trial_senders
+}
+
+fn Auditor.timeout(self, lane: Lane) -> Int {
+  if lane == :fast { @policy.fast_timeout_ms } else { @policy.slow_timeout_ms }
+}
+
 fn Auditor.check_call(edit self, node: Node, call: Call) {
   :worker(id) = node else panic("only workers call partners")
   partner = copy @partners[call.partner]
@@ -131,9 +167,8 @@ fn Auditor.check_call(edit self, node: Node, call: Call) {
 
   // Only healthy partners use fast senders, and no worker has more calls than it may.
   expect call.lane == partner.lane and (id.pool == :fast) == (partner.lane == :fast)
-  open = @open_calls(node)
-  expect open.size < if id.pool == :fast { @policy.fast_senders } else { @policy.slow_senders }
-  has_trial_room = open.count(other => other.lane == :trial) < @policy.trial_senders
+  expect @has_free_sender(node)
+  has_trial_room = @has_trial_room(node)
   expect call.lane != :trial or has_trial_room
   expect not (call.lane == :slow and has_trial_room and call.started >= partner.trial_from)
 
@@ -163,6 +198,7 @@ fn Auditor.check_call(edit self, node: Node, call: Call) {
   }
 
   // The clock keeps up with the least served of the partners that are now in a call.
+  open = @open_calls(node)
   tags = open.map(other => @partners[other.partner].start_tag + call.started - other.started)
   @clocks[node] = min(start_tag, tags.min() else start_tag)
   @last_called[node] = call.started
@@ -176,9 +212,9 @@ fn Auditor.check_call(edit self, node: Node, call: Call) {
 }
 
 fn Auditor.check_end(edit self, call: Call, outcome: Outcome, now: Int) {
+  timeout = @timeout(@partners[call.partner].lane)
   edit partner = @partners[call.partner]
   took = now - call.started
-  timeout = if partner.lane == :fast { @policy.fast_timeout_ms } else { @policy.slow_timeout_ms }
   expect partner.call == call and took <= timeout and (outcome != :timed_out or took == timeout)
   partner.call = none
   partner.last_call_ended = now
@@ -233,6 +269,7 @@ test "the random scenarios reach the cases that matter, whatever the least delay
   }
 
   expect seen.keys().sorted() == [
+    "all busy",
     "crash in a fast call",
     "crash in a move",
     "crash in a slow call",
@@ -246,6 +283,7 @@ test "the random scenarios reach the cases that matter, whatever the least delay
     "lost stored",
     "move",
     "return",
+    "sender that a trial can't use",
     "slow tie",
     "wait for a trial sender",
   ]

@@ -10,6 +10,13 @@ const slow_1: Node = :worker(WorkerId { pool: :slow, number: 1 })
 // A journal entry, or a message that reached a node that was up, which the journal leaves out.
 pub type Step = logged(Entry) | arrived(Envelope, at: Time)
 
+pub fn Step.time(self) -> Time {
+  match self {
+    :logged(entry) => entry.at
+    :arrived(_, at) => at
+  }
+}
+
 // Runs a scenario for src/audit.tests, and returns the run with its steps in order.
 pub fn run_in_steps(scenario: Scenario) -> (Run, List<Step>) {
   var steps = List<Step>(), logged = 0
