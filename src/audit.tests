@@ -7,9 +7,11 @@ import ./lanes { Lane, Outcome }
 import ./policy { Policy }
 import ./protocol { Call, Carried, Envelope, Node, WorkerId }
 import ./scenario { Scenario }
+import ./scripts { Script }
 import ./simulation { Entry }
 
 type Expected {
+  script: Script,
   keeper: Node?,  // None during a move.
   lane: Lane = :fast,
   published: List<Event> = [],
@@ -19,6 +21,7 @@ type Expected {
   retry_at: Int = 0,
   last_call_ended: Int = 0,  // A call that's cut off never ends.
   call: Call? = none,
+  called_at: List<Int> = [],
   replies: Text = "",  // Since it entered its lane: + is timely, - is bad and x was cut off.
   cooldown: Int = 0,
   trial_from: Int = 0,
@@ -35,6 +38,18 @@ fn Expected.ready_from(self) -> Int? {
   max(try @stored_at.get(@delivered), max(@last_call_ended, @retry_at))
 }
 
+// How and when the script says that the latest call ends, unless a crash cuts it off.
+fn Expected.scripted_end(self, timeout: Int) -> (Outcome, Int) {
+  started = @called_at.last() else panic("it has been called")
+  phase = @script.last_where(phase => phase.from_ms <= started) else panic("a script starts at 0")
+  turn = @called_at.count(at => at >= phase.from_ms) - 1
+  match phase.replies[turn % phase.replies.size] {
+    :accept(ms) if ms <= timeout => (:accepted, started + ms)
+    :refuse(ms) if ms <= timeout => (:refused, started + ms)
+    else => (:timed_out, started + timeout)
+  }
+}
+
 type Auditor {
   policy: Policy,
   partners: List<Expected>,
@@ -48,7 +63,10 @@ type Auditor {
 fn audit(scenario: Scenario) -> Set<Text> {
   partners = List.filled_by(scenario.partners.size, i => {
     number = i % scenario.policy.fast_workers + 1
-    Expected { keeper: :worker(WorkerId { pool: :fast, number }) }
+    Expected {
+      script: scenario.partners[i].script,
+      keeper: :worker(WorkerId { pool: :fast, number }),
+    }
   })
 
   // What's audited is the whole of the run that the command makes.
@@ -84,7 +102,10 @@ fn Auditor.advance_to(edit self, time: Int) {
 
   for partner in @partners {
     node = partner.keeper else continue
-    if partner.call is some(call) { expect time <= call.started + @timeout(partner.lane) }
+    if partner.call is not none {
+      expect time <= partner.scripted_end(@timeout(partner.lane)).1
+    }
+
     ready_from = partner.ready_from() else continue
     if ready_from >= time or @down.has(node) { continue }
 
@@ -164,6 +185,7 @@ fn Auditor.check_call(edit self, node: Node, call: Call) {
   :worker(id) = node else panic("only workers call partners")
   partner = copy @partners[call.partner]
   expect not @down.has(node) and partner.keeper == node and partner.call is none
+  expect call.started == @now and call.timeout_ms == @timeout(partner.lane)
 
   // Only healthy partners use fast senders, and no worker has more calls than it may.
   expect call.lane == partner.lane and (id.pool == :fast) == (partner.lane == :fast)
@@ -205,6 +227,7 @@ fn Auditor.check_call(edit self, node: Node, call: Call) {
   @partners[call.partner] = Expected {
     ..partner,
     call,
+    called_at: partner.called_at + [@now],
     attempts: call.attempt,
     start_tag,
     tag: start_tag + call.timeout_ms,
@@ -216,6 +239,8 @@ fn Auditor.check_end(edit self, call: Call, outcome: Outcome, now: Int) {
   edit partner = @partners[call.partner]
   took = now - call.started
   expect partner.call == call and took <= timeout and (outcome != :timed_out or took == timeout)
+  expect (outcome, now) == partner.scripted_end(timeout)
+  if took == timeout and outcome != :timed_out { @seen.add("reply at the limit") }
   partner.call = none
   partner.last_call_ended = now
   partner.tag = partner.start_tag + took
@@ -282,6 +307,7 @@ test "the random scenarios reach the cases that matter, whatever the least delay
     "lost receipt",
     "lost stored",
     "move",
+    "reply at the limit",
     "return",
     "sender that a trial can't use",
     "slow tie",
