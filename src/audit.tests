@@ -2,13 +2,13 @@
 // journal and the events that reach each worker, and works out every lane, attempt, share and wait
 // for itself.
 import ./accounts { Event }
-import ./drawn { Delays, random_scenario, with_delays }
+import ./drawn { Delays, random_scenario, rounded, with_delays }
 import ./lanes { Lane, Outcome }
 import ./policy { Policy }
 import ./protocol { Call, Carried, Envelope, Node, WorkerId }
 import ./scenario { Scenario }
 import ./scripts { Script }
-import ./simulation { Entry }
+import ./simulation { Entry, Run }
 
 type Expected {
   script: Script,
@@ -60,13 +60,17 @@ type Auditor {
   seen: Set<Text> = Set(),  // The interesting things that the run had.
 }
 
+fn dealt_to(id: Int, lane: Lane, policy: Policy) -> Node {
+  if lane == :fast {
+    return :worker(WorkerId { pool: :fast, number: id % policy.fast_workers + 1 })
+  }
+
+  :worker(WorkerId { pool: :slow, number: id % policy.slow_workers + 1 })
+}
+
 fn audit(scenario: Scenario) -> Set<Text> {
   partners = List.filled_by(scenario.partners.size, i => {
-    number = i % scenario.policy.fast_workers + 1
-    Expected {
-      script: scenario.partners[i].script,
-      keeper: :worker(WorkerId { pool: :fast, number }),
-    }
+    Expected { script: scenario.partners[i].script, keeper: dealt_to(i, :fast, scenario.policy) }
   })
 
   // What's audited is the whole of the run that the command makes.
@@ -85,6 +89,10 @@ fn audit(scenario: Scenario) -> Set<Text> {
 
   auditor.advance_to(scenario.deadline() + 1)
 
+  check_events(scenario, run)
+  check_crashes(scenario, run)
+  if scenario.until_ms is not none { return auditor.seen }
+
   // Every partner recovers in the end, so nothing may be left over.
   for id, partner in auditor.partners {
     name = scenario.partners[id].name
@@ -93,6 +101,54 @@ fn audit(scenario: Scenario) -> Set<Text> {
   }
 
   auditor.seen
+}
+
+// The scenario's events are published on time, and numbered by time and then in the order listed.
+fn check_events(scenario: Scenario, run: Run) {
+  due = scenario.events
+    .flat_map(series => List.filled_by(series.count, i => {
+      (series.at_ms + i * series.every_ms, series.partner, series.invoice)
+    }))
+    .filter(((at, _, _)) => at <= (scenario.until_ms else at))
+    .sorted_by(((at, _, _)) => at)
+
+  var published = List<(Int, Text, Text)>(), counts = Map<Size, Int>()
+  for entry in run.journal {
+    :published(id, event) = entry.happening else continue
+    published.push((entry.at, scenario.partners[id].name, event.invoice))
+    counts.increment(id)
+    expect event.number == counts[id]
+  }
+
+  expect published == due
+}
+
+// A node is down just when the scenario says, and does nothing then.
+fn check_crashes(scenario: Scenario, run: Run) {
+  var due = Set<(Node, Int, Bool)>()
+  for crash in scenario.crashes {
+    for at in [crash.at_ms, crash.at_ms + crash.for_ms] {
+      goes_down = is_down(scenario, crash.node, at)
+      if goes_down != is_down(scenario, crash.node, at - 1) and at <= (scenario.until_ms else at) {
+        due.add((crash.node, at, goes_down))
+      }
+    }
+  }
+
+  for entry in run.journal {
+    match entry.happening {
+      :crashed => expect due.swap_remove((entry.node, entry.at, true))
+      :restarted => expect due.swap_remove((entry.node, entry.at, false))
+      :called(_) | :noted(_, _) => expect not is_down(scenario, entry.node, entry.at)
+      :published(_, _) | :lost(_, _) => {}
+    }
+  }
+
+  expect due.is_empty()
+}
+
+fn is_down(scenario: Scenario, node: Node, time: Int) -> Bool {
+  scenario.crashes.any(crash => crash.node == node and 0 <= time - crash.at_ms < crash.for_ms)
 }
 
 // Nothing happens between the last step and `time`, so nothing may be due before it.
@@ -155,6 +211,7 @@ fn Auditor.check(edit self, entry: Entry) {
     :noted(id, :took_over(carried)) => {
       edit partner = @partners[id]
       expect partner.keeper is none and partner.carried == carried
+      expect node == dealt_to(id, partner.lane, @policy)
       partner.keeper = node
       partner.tag = @clocks.get_or_insert(node, 0) + carried.used_share_ms
     }
@@ -284,6 +341,18 @@ fn Auditor.check_crash(edit self, node: Node) {
 
 test "every rule holds in a random scenario" (seed: Int) {
   for delays in Delays.all { _ = audit(with_delays(random_scenario(seed), delays)) }
+}
+
+test "every rule holds when many things happen in the same millisecond" (seed: Int) {
+  delay_ms = each(0, 100)
+  _ = audit(rounded(random_scenario(seed), delay_ms))
+}
+
+test "every rule holds in a run that's stopped early" (seed: Int, delays: Delays, step: u16) {
+  scenario = with_delays(random_scenario(seed), delays)
+  journal = simulation.run(scenario).journal
+  at = journal[Int(step) % journal.size].at
+  for until_ms in max(at - 1, 0)..=at + 1 { _ = audit(Scenario { ..scenario, until_ms }) }
 }
 
 test "the random scenarios reach the cases that matter, whatever the least delay" {

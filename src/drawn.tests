@@ -111,3 +111,35 @@ pub fn with_delays(take scenario: Scenario, delays: Delays) -> Scenario {
   scenario.network = Conditions { ..scenario.network, min_delay_ms, max_delay_ms }
   scenario
 }
+
+// Rounds times to 100 ms, so that events, replies, retries, resends and crashes often coincide.
+pub fn rounded(take scenario: Scenario, delay_ms: Int) -> Scenario {
+  scenario.policy = Policy { ..scenario.policy, cooldown_ms: 200, retry_ms: 100, resend_ms: 100 }
+  scenario.network = Conditions {
+    ..scenario.network,
+    min_delay_ms: delay_ms,
+    max_delay_ms: delay_ms,
+  }
+
+  for edit events in scenario.events { events.at_ms = events.at_ms.round_up(100) }
+  for edit crash in scenario.crashes {
+    crash.at_ms = crash.at_ms.round_up(100)
+    crash.for_ms = crash.for_ms.round_up(100)
+  }
+
+  for edit partner in scenario.partners {
+    partner.script = partner.script.map(phase => {
+      Phase { ..phase, replies: phase.replies.map(reply => rounded_down(reply)) }
+    })
+  }
+
+  scenario
+}
+
+fn rounded_down(reply: Reply) -> Reply {
+  match reply {
+    :accept(ms) => :accept(ms - ms % 100)
+    :refuse(ms) => :refuse(ms - ms % 100)
+    :stall => :stall
+  }
+}
