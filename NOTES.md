@@ -49,5 +49,7 @@ None.
   outbox is down, and those after `until_ms` are left out of the report.
 - A partition cuts a node off from the other nodes, but it can still call partners.
 - Lost messages include those that reach a node while it's down.
+- A move's lost handovers are the copies of its own handover that were lost before one arrived. A
+  lost repeat of an earlier move's handover counts only as a lost message.
 - All nodes read one clock, and a node's step is saved whole or not at all.
 - A time in a scenario is at most 10^12 ms, so that sums of times can't overflow.

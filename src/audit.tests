@@ -1,11 +1,14 @@
 // Checks the rules of NOTES.md on whole runs of random scenarios. The auditor reads only the
-// journal and the events that reach each worker, and works out every lane, attempt, share and wait
-// for itself.
+// scenario, the journal and the messages that reach each node. It works out every lane, attempt,
+// share and wait for itself, and from those what the report has to say.
 import ./accounts { Event }
 import ./drawn { Delays, random_scenario, rounded, with_delays }
 import ./lanes { Lane, Outcome }
 import ./policy { Policy }
 import ./protocol { Call, Carried, Envelope, Node, WorkerId }
+import ./report {
+  Arrival, Delivery, Ending, LaneChange, Notification, PartnerReport, Reason, Report,
+}
 import ./scenario { Scenario }
 import ./scripts { Script }
 import ./simulation { Entry, Run }
@@ -26,6 +29,10 @@ type Expected {
   cooldown: Int = 0,
   trial_from: Int = 0,
   carried: Carried? = none,
+  moves: Int = 0,
+  unreceipted: Map<Node, Int> = Map(),  // The move whose handover each worker is repeating.
+  confirmed: Int = 0,                   // How many events the outbox knows to be stored.
+  report: PartnerReport,
 
   // Shares are modelled as in start-time fair queueing, by tags on each worker's virtual clock.
   start_tag: Int = 0,
@@ -50,6 +57,30 @@ fn Expected.scripted_end(self, timeout: Int) -> (Outcome, Int) {
   }
 }
 
+fn Expected.enter(edit self, lane: Lane, reason: Reason, now: Int) {
+  worker = @keeper else panic("only a keeper changes a lane")
+  @lane = lane
+  @replies = ""
+  @report.lanes.push(LaneChange { at_ms: now, lane, worker, reason })
+}
+
+fn Expected.last_change(self) -> edit LaneChange { @report.lanes[@report.lanes.size - 1] }
+
+fn Expected.close_call(edit self, ending: Ending, now: Int) {
+  call = @call.take() else panic("a call is open")
+  :worker(id) =
+    (@keeper else panic("a partner in a call is held")) else panic("a keeper is a worker")
+  match id.pool {
+    :fast => @report.fast_sending_ms += now - call.started
+    :slow => @report.slow_sending_ms += now - call.started
+  }
+
+  edit event = @report.events[@delivered]
+  sent = Notification { at_ms: call.started, worker: :worker(id), lane: @lane, ending }
+  event.notifications.push(sent)
+  if ending == :accepted { event.delay_ms = now - event.published_ms }
+}
+
 type Auditor {
   policy: Policy,
   partners: List<Expected>,
@@ -57,6 +88,8 @@ type Auditor {
   clocks: Map<Node, Int> = Map(),
   last_called: Map<Node, Int> = Map(),  // When each worker last gave out a sender.
   down: Set<Node> = Set(),
+  crashes: Int = 0,
+  lost_messages: Int = 0,
   seen: Set<Text> = Set(),  // The interesting things that the run had.
 }
 
@@ -70,7 +103,14 @@ fn dealt_to(id: Int, lane: Lane, policy: Policy) -> Node {
 
 fn audit(scenario: Scenario) -> Set<Text> {
   partners = List.filled_by(scenario.partners.size, i => {
-    Expected { script: scenario.partners[i].script, keeper: dealt_to(i, :fast, scenario.policy) }
+    partner = scenario.partners[i]
+    worker = dealt_to(i, :fast, scenario.policy)
+    start = LaneChange { at_ms: 0, lane: :fast, worker, reason: :start }
+    Expected {
+      script: partner.script,
+      keeper: worker,
+      report: PartnerReport { name: partner.name, lanes: [start] },
+    }
   })
 
   // What's audited is the whole of the run that the command makes.
@@ -83,7 +123,7 @@ fn audit(scenario: Scenario) -> Set<Text> {
     auditor.advance_to(step.time())
     match step {
       :logged(entry) => auditor.check(entry)
-      :arrived(envelope, at) => auditor.check_arrival(envelope, at)
+      :arrived(envelope, _) => auditor.check_arrival(envelope)
     }
   }
 
@@ -91,16 +131,35 @@ fn audit(scenario: Scenario) -> Set<Text> {
 
   check_events(scenario, run)
   check_crashes(scenario, run)
-  if scenario.until_ms is not none { return auditor.seen }
 
-  // Every partner recovers in the end, so nothing may be left over.
-  for id, partner in auditor.partners {
-    name = scenario.partners[id].name
+  // Every partner recovers in the end, so nothing is left over unless the run was stopped.
+  is_finished = auditor.is_finished(scenario)
+  expect is_finished or scenario.until_ms is not none
+
+  ended_ms = if is_finished { run.journal.last()?.at else 0 } else { scenario.deadline() }
+  expected = auditor.report(ended_ms)
+  expect Report(scenario, run) == expected
+  auditor.seen
+}
+
+fn Auditor.is_finished(self, scenario: Scenario) -> Bool {
+  @down.is_empty() and @partners.all(partner => {
+    name = partner.report.name
     total = scenario.events.filter(events => events.partner == name).sum(events => events.count)
-    expect partner.delivered == total and partner.keeper is not none
+    partner.delivered == total
+      and partner.confirmed == total
+      and partner.keeper is not none
+      and partner.unreceipted.is_empty()
+  })
+}
+
+fn Auditor.report(edit self, ended_ms: Int) -> Report {
+  for edit partner in @partners {
+    if partner.call is not none { partner.close_call(:open, ended_ms) }
   }
 
-  auditor.seen
+  partners = @partners.map(partner => partner.report)
+  Report { ended_ms, crashes: @crashes, lost_messages: @lost_messages, partners }
 }
 
 // The scenario's events are published on time, and numbered by time and then in the order listed.
@@ -140,7 +199,7 @@ fn check_crashes(scenario: Scenario, run: Run) {
       :crashed => expect due.swap_remove((entry.node, entry.at, true))
       :restarted => expect due.swap_remove((entry.node, entry.at, false))
       :called(_) | :noted(_, _) => expect not is_down(scenario, entry.node, entry.at)
-      :published(_, _) | :lost(_, _) => {}
+      :published(_, _) | :lost(_, _, _) => {}
     }
   }
 
@@ -173,30 +232,62 @@ fn Auditor.advance_to(edit self, time: Int) {
   @now = time
 }
 
-fn Auditor.check_arrival(edit self, envelope: Envelope, now: Int) {
-  :events(events) = envelope.message else return
-
-  // No event comes too late to compete for the senders that are given out in its own millisecond.
-  expect @last_called.get(envelope.to) != now
-
+fn Auditor.check_arrival(edit self, envelope: Envelope) {
   edit partner = @partners[envelope.partner]
-  if partner.keeper != envelope.to { return }
-  for event in events.value {
-    if event.number == partner.stored_at.size + 1 { partner.stored_at.push(now) }
+  if @down.has(envelope.to) {
+    @lost_messages += 1
+    if envelope.message is :handover(handover) {
+      @count_lost_handover(envelope.partner, handover.move)
+    }
+
+    return
+  }
+
+  match envelope.message {
+    :events(events) => {
+      // No event comes too late to compete for the senders that are given out in its millisecond.
+      expect @last_called.get(envelope.to) != @now
+      if partner.keeper != envelope.to { return }
+      for event in events.value {
+        if event.number == partner.stored_at.size + 1 { partner.stored_at.push(@now) }
+      }
+    }
+    :stored(count) => {
+      expect count <= partner.stored_at.size
+      partner.confirmed = max(partner.confirmed, count)
+    }
+    :receipt(move) => if partner.unreceipted.get(envelope.to) == move {
+      partner.unreceipted.swap_remove(envelope.to)
+    }
+    :handover(_) => {}
+  }
+}
+
+// A late repeat of an earlier handover is a lost message, but doesn't hold up the current move.
+fn Auditor.count_lost_handover(edit self, id: Size, move: Int) {
+  edit partner = @partners[id]
+  if partner.keeper is not none { return }
+  if move == partner.moves {
+    partner.last_change().lost_handovers += 1
+  } else {
+    @seen.add("lost repeat of an earlier handover")
   }
 }
 
 fn Auditor.check(edit self, entry: Entry) {
   node = entry.node
   match entry.happening {
-    :published(id, event) => @partners[id].published.push(event)
+    :published(id, event) => {
+      @partners[id].published.push(event)
+      delivery = Delivery { number: event.number, invoice: event.invoice, published_ms: @now }
+      @partners[id].report.events.push(delivery)
+    }
     :called(call) => @check_call(node, call)
     :noted(_, :ended(call, outcome)) => @check_end(call, outcome, entry.at)
     :noted(id, :entered(:trial)) => {
       edit partner = @partners[id]
       expect partner.lane == :slow and entry.at >= partner.trial_from
-      partner.lane = :trial
-      partner.replies = ""
+      partner.enter(:trial, :cooled_down, @now)
     }
     :noted(id, :entered(lane)) => expect @partners[id].lane == lane
     :noted(id, :gave_up(carried)) => {
@@ -207,15 +298,24 @@ fn Auditor.check(edit self, entry: Entry) {
       expect partner.delivered + carried.backlog == partner.stored_at.size
       partner.keeper = none
       partner.carried = carried
+      partner.moves += 1
+      partner.unreceipted[node] = partner.moves
     }
     :noted(id, :took_over(carried)) => {
       edit partner = @partners[id]
       expect partner.keeper is none and partner.carried == carried
       expect node == dealt_to(id, partner.lane, @policy)
       partner.keeper = node
+      partner.unreceipted.swap_remove(node)
+      partner.last_change().arrival = Arrival { at_ms: @now, worker: node, carried }
       partner.tag = @clocks.get_or_insert(node, 0) + carried.used_share_ms
     }
-    :lost(_, kind) => @seen.add("lost {kind.name}")
+    :lost(id, kind, _) => {
+      @seen.add("lost {kind.name}")
+      if @down.has(node) { return }  // It was counted as it arrived.
+      @lost_messages += 1
+      if kind == :handover { @count_lost_handover(id, @partners[id].unreceipted[node]) }
+    }
     :crashed => @check_crash(node)
     :restarted => @down.swap_remove(node)
   }
@@ -298,7 +398,7 @@ fn Auditor.check_end(edit self, call: Call, outcome: Outcome, now: Int) {
   expect partner.call == call and took <= timeout and (outcome != :timed_out or took == timeout)
   expect (outcome, now) == partner.scripted_end(timeout)
   if took == timeout and outcome != :timed_out { @seen.add("reply at the limit") }
-  partner.call = none
+  partner.close_call(Ending.from_name(outcome.name) else panic("each outcome is an ending"), now)
   partner.last_call_ended = now
   partner.tag = partner.start_tag + took
   if outcome == :accepted {
@@ -319,21 +419,21 @@ fn Auditor.check_end(edit self, call: Call, outcome: Outcome, now: Int) {
     doubled = min(partner.cooldown * 2, @policy.max_cooldown_ms)
     partner.cooldown = if has_struck_out { @policy.cooldown_ms } else { doubled }
     partner.trial_from = now + partner.cooldown
-    partner.lane = :slow
+    partner.enter(:slow, if has_struck_out { :struck_out } else { :failed_trial }, now)
   } else if partner.lane == :trial and partner.replies.ends_with(full_run) {
     @seen.add("return")
-    partner.lane = :fast
-    partner.replies = ""
+    partner.enter(:fast, :passed_trial, now)
   }
 }
 
 fn Auditor.check_crash(edit self, node: Node) {
   @down.add(node)
+  @crashes += 1
   for edit partner in @partners {
     if partner.keeper is none { @seen.add("crash in a move") }
     if partner.keeper == node and partner.call is not none {
       @seen.add("crash in a {partner.lane.name} call")
-      partner.call = none
+      partner.close_call(:cut_off, @now)
       partner.replies.add("x")
     }
   }
@@ -374,6 +474,7 @@ test "the random scenarios reach the cases that matter, whatever the least delay
     "lost events",
     "lost handover",
     "lost receipt",
+    "lost repeat of an earlier handover",
     "lost stored",
     "move",
     "reply at the limit",

@@ -72,12 +72,13 @@ pub fn Report.new(scenario: Scenario, run: Run) -> Report {
   })
 
   var report = Report { ended_ms: run.ended_at, partners }, open: OpenCalls = Map()
-  for entry in run.journal { report.add(entry, edit open) }
+  var moves = List.filled(scenario.partners.size, 0)  // How many each partner has begun.
+  for entry in run.journal { report.add(entry, edit open, edit moves) }
   for id, (_, call) in open { report.partners[id].end_call(call, :open, run.ended_at) }
   report
 }
 
-fn Report.add(edit self, entry: Entry, edit open: OpenCalls) {
+fn Report.add(edit self, entry: Entry, edit open: OpenCalls, edit moves: List<Int>) {
   match entry.happening {
     :published(id, event) => @partners[id].events.push(Delivery {
       number: event.number,
@@ -91,11 +92,14 @@ fn Report.add(edit self, entry: Entry, edit open: OpenCalls) {
     }
     :noted(id, note) => {
       if note is :ended(_, _) { open.swap_remove(id) }
+      if note is :gave_up(_) { moves[id] += 1 }
       @partners[id].add_note(note, entry.node, entry.at)
     }
-    :lost(id, kind) => {
+    :lost(id, _, move) => {
       @lost_messages += 1
-      if kind == :handover { @partners[id].count_lost_handover() }
+
+      // An earlier move's handover may still be repeated, if its receipt was lost.
+      if move == moves[id] { @partners[id].count_lost_handover() }
     }
     :crashed => {
       @crashes += 1

@@ -38,6 +38,33 @@ test "the lane history has each change, and what each move carried" {
   expect ann.events[0].delay_ms == 3_000 and ann.events[0].repeats() == 2
 }
 
+// The partner returns at 3,720, and its second handover arrives at 3,730. The fast worker has had
+// no receipt for the first, and repeats it every 5 ms.
+fn unreceipted_return() -> Scenario {
+  base = scene([:stall, :accept(1_510)], 1)
+  Scenario {
+    ..base,
+    policy: Policy { ..base.policy, timely_ms: 2_000, resend_ms: 5 },
+    losses: [Loss { message: :receipt, partner: "ann", count: 500 }],
+  }
+}
+
+test "a lost repeat of an earlier handover isn't counted against a later move" {
+  var scenario = unreceipted_return()
+  if each(true, false) {
+    scenario.losses.push(Loss { message: :handover, partner: "ann", at_ms: 3_721 })
+  } else {
+    scenario.crashes.push(Outage { node: slow_1, at_ms: 3_721, for_ms: 5 })
+  }
+
+  journal = simulation.run(scenario).journal
+  expect journal.any(entry => entry.at == 3_725 and entry.happening == :lost(0, :handover, 1))
+
+  back = report_of(scenario).partners[0].lanes[3]
+  expect (back.reason, back.at_ms) == (:passed_trial, 3_720) and back.arrival?.at_ms == 3_730
+  expect back.lost_handovers == 0
+}
+
 test "a call that a crash cut off is reported, and its time counts until the crash" {
   crashes = [Outage { node: fast_1, at_ms: 50, for_ms: 100 }]
   report = report_of(Scenario { ..scene([:accept(100)], 2), crashes })

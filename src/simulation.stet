@@ -12,7 +12,7 @@ pub type Happening =
   | published(PartnerId, Event)
   | called(Call)
   | noted(PartnerId, Note)
-  | lost(PartnerId, MessageKind)  // Logged at the sender, or at a receiver that's down.
+  | lost(PartnerId, MessageKind, move: Size?)  // Logged at the sender, or a receiver that's down.
   | crashed
   | restarted
 
@@ -246,5 +246,6 @@ fn World.log(edit self, node: Node, take happening: Happening) {
 }
 
 fn World.log_loss(edit self, node: Node, envelope: Envelope) {
-  @log(node, :lost(envelope.partner, protocol.kind_of(envelope.message)))
+  move: Size? = if envelope.message is :handover(handover) { handover.move } else { none }
+  @log(node, :lost(envelope.partner, protocol.kind_of(envelope.message), move))
 }

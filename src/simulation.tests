@@ -7,7 +7,7 @@ import ./scripts { Phase, Reply }
 const fast_1: Node = :worker(WorkerId { pool: :fast, number: 1 })
 const slow_1: Node = :worker(WorkerId { pool: :slow, number: 1 })
 
-// A journal entry, or a message that reached a node that was up, which the journal leaves out.
+// A journal entry, or a message that reached a node, up or down, which the journal leaves out.
 pub type Step = logged(Entry) | arrived(Envelope, at: Time)
 
 pub fn Step.time(self) -> Time {
@@ -23,9 +23,7 @@ pub fn run_in_steps(scenario: Scenario) -> (Run, List<Step>) {
   watched = run_watched(scenario, (world, action) => {
     for entry in world.journal[logged..] { steps.push(:logged(entry)) }
     logged = world.journal.size
-    if action is :arrive(envelope) and not world.is_down(envelope.to) {
-      steps.push(:arrived(envelope, world.now))
-    }
+    if action is :arrive(envelope) { steps.push(:arrived(envelope, world.now)) }
   })
 
   for entry in watched.journal[logged..] { steps.push(:logged(entry)) }
