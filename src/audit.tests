@@ -101,7 +101,10 @@ fn dealt_to(id: Int, lane: Lane, policy: Policy) -> Node {
   :worker(WorkerId { pool: :slow, number: id % policy.slow_workers + 1 })
 }
 
-fn audit(scenario: Scenario) -> Set<Text> {
+// What the report has to say, and the interesting things that the run had.
+pub data Findings { report: Report, seen: Set<Text> }
+
+pub fn audit(scenario: Scenario) -> Findings {
   partners = List.filled_by(scenario.partners.size, i => {
     partner = scenario.partners[i]
     worker = dealt_to(i, :fast, scenario.policy)
@@ -139,7 +142,7 @@ fn audit(scenario: Scenario) -> Set<Text> {
   ended_ms = if is_finished { run.journal.last()?.at else 0 } else { scenario.deadline() }
   expected = auditor.report(ended_ms)
   expect Report(scenario, run) == expected
-  auditor.seen
+  Findings { report: expected, seen: auditor.seen }
 }
 
 fn Auditor.is_finished(self, scenario: Scenario) -> Bool {
@@ -459,7 +462,7 @@ test "the random scenarios reach the cases that matter, whatever the least delay
   delays = each(Delays.all)
   var seen = Set<Text>()
   for seed in 0..300 {
-    seen.add_all(audit(with_delays(random_scenario(seed), delays)))
+    seen.add_all(audit(with_delays(random_scenario(seed), delays)).seen)
   }
 
   expect seen.keys().sorted() == [

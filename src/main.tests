@@ -1,5 +1,7 @@
 // These tests run the real main on a simulated machine.
 import server/scenarios { CommandResult, run_command, start_command }
+import ./audit
+import ./drawn { Delays, random_scenario, with_delays }
 
 const outage: [u8] = embed "../examples/outage.json"
 const outage_report: [u8] = embed "../examples/outage.txt"
@@ -26,6 +28,21 @@ test "the example's report, which only a new seed changes" with scenarios {
     expect run_command("outage.json") == expected
     expect run_command("--seed 1", input: outage.utf8_lossy()) == expected
     expect run_command("outage.json --seed 2").stdout != expected.stdout
+  })
+}
+
+test "the command prints what the audit found" (seed: Int, delays: Delays) with scenarios {
+  whole = with_delays(random_scenario(seed), delays)
+  stopped = Scenario { ..whole, until_ms: simulation.run(whole).ended_at / 3 }
+  with_tool(() => {
+    for drawn_scenario in [whole, stopped] {
+      expected = audit.audit(drawn_scenario).report
+      input = json.encode(drawn_scenario)
+      expect run_command("--format json", input: input)
+        == CommandResult { stdout: json.encode(expected) + "\n" }
+      expect show.without_spacing(run_command("", input: input).stdout)
+        == show.model_lines(expected)
+    }
   })
 }
 
