@@ -7,13 +7,71 @@ import ./protocol { Effect, Envelope, PartnerId }
 // A long queue goes in several messages, so that it isn't copied whole for every resend.
 const batch_size = 256
 
-type Feed {
-  published: Size = 0,
-  unstored: Deque<Event> = Deque(),
+pub type Feed {
+  pub readonly published: Size = 0,
+  pub readonly unstored: Deque<Event> = Deque(),
   batch: Frozen<List<Event>>? = none,  // The last offer, which its resends share.
+}
+  // It has every event after those that were let go, in order.
+  claim @unstored.size <= @published
+  claim every i in 0..@unstored.size { @unstored[i].number == @published - @unstored.size + 1 + i }
+
+  // The last offer starts with an event that has been let go, or else it's still the queue's front.
+  claim if @batch is some(batch)
+      and batch.size > 0
+      and batch[0].number > @published - @unstored.size {
+        is_front(batch, @unstored)
+      }
+
+// How many events have been let go.
+pub spec fn Feed.released(self) -> Int { @published - @unstored.size }
+
+spec fn is_front(events: [Event], queue: Deque<Event>) -> Bool {
+  events.size <= queue.size and every i in 0..events.size { events[i] == queue[i] }
+}
+
+fn Feed.add(edit self, invoice: Str) -> Event {
+  claim result.number == old @published + 1 and result.invoice == invoice
+  claim @published == result.number and has_added(old @unstored, @unstored, result)
+
+  @published += 1
+  event = Event { number: @published, invoice }
+  @unstored.push_back(event)
+  event
+}
+
+pub spec fn has_added(before: Deque<Event>, after: Deque<Event>, event: Event) -> Bool {
+  after.size == before.size + 1
+    and after[before.size] == event
+    and every i in 0..before.size { after[i] == before[i] }
+}
+
+// Lets go of the events up to this number, and keeps the rest.
+fn Feed.release(edit self, count: Int) {
+  claim has_released(old self, self, count)
+
+  while @unstored.first() is some(event) and event.number <= count {
+    invariant has_released(old self, self, @released())
+    invariant @released() <= max(old @released(), count)
+
+    // The prover knows `pop_front` by `items()`, and the queue's claim by its indexes.
+    spec before = @unstored.items()
+    prove every i in 0..before.size { before[i] == @unstored[i] }
+    @unstored.pop_front()
+  }
+}
+
+pub spec fn has_released(before: Feed, after: Feed, count: Int) -> Bool {
+  gone = after.released() - before.released()
+  after.published == before.published
+    and after.released() == max(before.released(), min(count, before.published))
+    and every i in 0..after.unstored.size { after.unstored[i] == before.unstored[gone + i] }
 }
 
 fn Feed.next_batch(edit self) -> Frozen<List<Event>> {
+  claim result.size == min(@unstored.size, batch_size) and is_front(result, @unstored)
+  claim @published == old @published and identical(@unstored, old @unstored)
+
   size = min(@unstored.size, batch_size)
   if @batch is some(batch) and batch.size == size and batch[0].number == @unstored[0].number {
     return batch
@@ -25,12 +83,32 @@ fn Feed.next_batch(edit self) -> Frozen<List<Event>> {
 }
 
 pub type Outbox {
-  policy: Policy,
-  feeds: List<Feed>,
-  send_at: Map<PartnerId, Time> = Map(),  // Has the partners with unstored events.
+  pub readonly policy: Policy,
+  pub readonly feeds: List<Feed>,
+  pub readonly send_at: Map<PartnerId, Time> = Map(),
+}
+  // Each partner with unstored events has a time for its next offer, and no other has.
+  claim every partner: PartnerId {
+    @send_at.has(partner) == (partner < @feeds.size and @feeds[partner].unstored.size > 0)
+  }
+
+  // Only a new event or a worker's answer changes what's kept. An offer or a crash doesn't.
+  claim every method except [publish, receive] { keeps_all(old @feeds, @feeds) }
+
+pub spec fn keeps_all(before: [Feed], after: [Feed]) -> Bool {
+  after.size == before.size and every i in 0..after.size {
+    after[i].published == before[i].published and identical(after[i].unstored, before[i].unstored)
+  }
+}
+
+pub spec fn keeps_others(before: [Feed], after: [Feed], partner: Int) -> Bool {
+  after.size == before.size
+    and every i in 0..after.size { i == partner or identical(after[i], before[i]) }
 }
 
 pub fn Outbox.new(partners: Size, policy: Policy) -> Outbox {
+  claim result.feeds.size == partners and every feed in result.feeds { feed.published == 0 }
+
   Outbox { policy, feeds: List.filled(partners, Feed {}) }
 }
 
@@ -39,23 +117,30 @@ pub fn Outbox.publish(edit self, partner: PartnerId, invoice: Str, now: Time) ->
   claim result.number == (old @feeds)[partner].published + 1
   claim @feeds[partner].published == result.number
 
-  edit feed = @feeds[partner]
-  feed.published += 1
-  event = Event { number: feed.published, invoice }
-  feed.unstored.push_back(event)
+  // The event joins the end of its partner's queue.
+  claim result.invoice == invoice
+  claim has_added((old @feeds)[partner].unstored, @feeds[partner].unstored, result)
+  claim keeps_others(old @feeds, @feeds, partner)
+
+  event = @feeds[partner].add(invoice)
   if not @send_at.has(partner) { @send_at[partner] = now }
   event
 }
 
 pub fn Outbox.receive(edit self, envelope: Envelope, now: Time) {
-  :stored(count) = envelope.message else panic("the outbox is only told what's stored")
-  edit unstored = @feeds[envelope.partner].unstored
-  size_before = unstored.size
-  while unstored.first() is some(event) and event.number <= count { unstored.pop_front() }
+  // It lets go of just the events that the worker says it has stored.
+  claim envelope.message is :stored(count)
+    and has_released((old @feeds)[envelope.partner], @feeds[envelope.partner], count)
+  claim keeps_others(old @feeds, @feeds, envelope.partner)
 
-  if unstored.is_empty() {
+  :stored(count) = envelope.message else panic("the outbox is only told what's stored")
+  edit feed = @feeds[envelope.partner]
+  size_before = feed.unstored.size
+  feed.release(count)
+
+  if feed.unstored.is_empty() {
     @send_at.swap_remove(envelope.partner)
-  } else if unstored.size < size_before {
+  } else if feed.unstored.size < size_before {
     @send_at[envelope.partner] = now
   }
 }
@@ -80,7 +165,11 @@ pub fn Outbox.act(edit self, now: Time, edit effects: List<Effect>) {
   }
 }
 
-pub fn Outbox.next_wake(self) -> Time? { @send_at.values().min() }
+pub fn Outbox.next_wake(self) -> Time? {
+  claim every _, at in @send_at { result is some(wake) and wake <= at }
+
+  @send_at.values().min()
+}
 
 // Starts again after a crash, from what was on disk.
 pub fn Outbox.restart(edit self, now: Time) {
