@@ -148,6 +148,25 @@ pub fn Outbox.receive(edit self, envelope: Envelope, now: Time) {
 // Offers events to both of a partner's workers, and only the one that holds it answers. So the
 // outbox needn't follow moves, and a crash in one pool can't hold up a partner that's in the other.
 pub fn Outbox.act(edit self, now: Time, edit effects: List<Effect>) {
+  // Each offer that's due goes to both pools, and is due again after `resend_ms`.
+  claim every partner, at in old @send_at {
+    if at > now {
+      @send_at.get(partner) == at
+    } else {
+      @send_at.get(partner) is some(next) and next == now + @policy.resend_ms and every pool: Pool {
+        any i in old effects.size..effects.size {
+          effects[i] is :send(envelope)
+            and envelope.partner == partner
+            and envelope.to == :worker(protocol.home(partner, pool, @policy))
+        }
+      }
+    }
+  }
+
+  // It sends nothing but the oldest unstored events of a partner.
+  claim (old effects).is_prefix_of(effects)
+  claim every i in old effects.size..effects.size { is_offer(effects[i], old @feeds) }
+
   for partner, edit send_at in @send_at {
     if send_at > now { continue }
     send_at = now + @policy.resend_ms
@@ -165,6 +184,15 @@ pub fn Outbox.act(edit self, now: Time, edit effects: List<Effect>) {
   }
 }
 
+pub spec fn is_offer(effect: Effect, feeds: [Feed]) -> Bool {
+  effect is :send(envelope)
+    and envelope.from == :outbox
+    and envelope.message is :events(events)
+    and feeds.get(envelope.partner) is some(feed)
+    and events.size > 0
+    and is_front(events, feed.unstored)
+}
+
 pub fn Outbox.next_wake(self) -> Time? {
   claim every _, at in @send_at { result is some(wake) and wake <= at }
 
@@ -173,6 +201,8 @@ pub fn Outbox.next_wake(self) -> Time? {
 
 // Starts again after a crash, from what was on disk.
 pub fn Outbox.restart(edit self, now: Time) {
+  claim every _, at in @send_at { at == now }
+
   @send_at.clear()
   for partner, feed in @feeds {
     if not feed.unstored.is_empty() { @send_at[partner] = now }
