@@ -80,6 +80,24 @@ pub fn Worker.hear_reply(
 
 // Does everything that's due: ends the calls that have timed out, sends handovers and starts calls.
 pub fn Worker.act(edit self, now: Time, edit effects: List<Effect>) {
+  claim (old effects).is_prefix_of(effects)
+
+  // The calls that it makes are the ones that `start_call` chose, so each goes to the next in line.
+  claim every i in old effects.size..effects.size {
+    if effects[i] is :call(call) {
+      any Worker.start_call(_, at, _) returned chosen { at == now and chosen == call }
+    }
+  }
+
+  claim every Worker.start_call(_, _, _) returned chosen {
+    if chosen is some(call) {
+      any i in old effects.size..effects.size { effects[i] is :call(made) and made == call }
+    }
+  }
+
+  // It leaves no sender idle that a partner could use.
+  claim every partner: PartnerId { not @could_call(partner, now) }
+
   for call in @calls.values().filter(call => call.deadline() <= now) {
     @finish(call, :timed_out, now, edit effects)
   }
@@ -93,6 +111,14 @@ pub fn Worker.act(edit self, now: Time, edit effects: List<Effect>) {
 
 // When there will next be something to do, if nothing arrives first. Ask just after `act`.
 pub fn Worker.next_wake(self, now: Time) -> Time? {
+  // The worker doesn't sleep through a timeout, or through a moment when it could make a call.
+  claim every _, call in @calls { result is some(at) and at <= call.started + call.timeout_ms }
+  claim every partner: PartnerId, later: Time {
+    if @could_call(partner, later) and not @could_call(partner, now) {
+      result is some(at) and at <= later
+    }
+  }
+
   var wake: Time? = none
   for _, call in @calls { wake = protocol.earlier(wake, call.deadline()) }
   for _, at in @resend_at { wake = protocol.earlier(wake, at) }
@@ -236,6 +262,35 @@ fn Worker.used_share(self, partner: PartnerId) -> Int {
   @account(partner)?.used_share else panic("a busy partner is held")
 }
 
+// Whether the partner is ready, and a sender that it may use is free. This and `is_next` state the
+// rules without the helpers that the code uses.
+spec fn Worker.could_call(self, partner: PartnerId, now: Time) -> Bool {
+  senders = if @id.pool == :fast { @policy.fast_senders } else { @policy.slow_senders }
+  trials = @calls.values().count(call => call.lane == :trial)
+  @custodies.get(partner) is some(custody)
+    and custody.place is :held(account)
+    and account.backlog.size > 0
+    and not account.is_in_call
+    and account.ready_at <= now
+    and @calls.size < senders
+    and (account.standing.lane != :trial or trials < @policy.trial_senders)
+}
+
+spec fn Worker.is_next(self, partner: PartnerId, now: Time) -> Bool {
+  @could_call(partner, now) and every rival: PartnerId {
+    if @could_call(rival, now) {
+      @custodies[partner].place is :held(chosen)
+        and @custodies[rival].place is :held(other)
+        and (chosen.used_share, chosen.ready_at, partner)
+          <= (other.used_share, other.ready_at, rival)
+    }
+  }
+}
+
+spec fn adds_only_notes(before: [Effect], after: [Effect]) -> Bool {
+  before.is_prefix_of(after) and every i in before.size..after.size { after[i] is :note(_, _) }
+}
+
 // Gives a free sender to the partner that's next in line, if there are both.
 fn Worker.start_call(edit self, now: Time, edit effects: List<Effect>) -> Call? {
   // The call is for the partner's first undelivered event.
@@ -245,6 +300,15 @@ fn Worker.start_call(edit self, now: Time, edit effects: List<Effect>) -> Call? 
       and call.event.number == account.delivered + 1
       and call.attempt == account.attempts + 1
   }
+
+  // It goes to the next in line, and there's none only if nobody could be called.
+  claim if result is some(call) {
+    (old self).is_next(call.partner, now)
+  } else {
+    identical(self, old self) and every partner: PartnerId { not @could_call(partner, now) }
+  }
+
+  claim adds_only_notes(old effects, effects)
 
   if not @has_free_sender() { return none }
   has_trial_sender = @has_trial_sender()
