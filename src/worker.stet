@@ -3,6 +3,8 @@
 // A worker uses no ports. Its host tells it what has happened, and then calls `act`, which it also
 // does at `next_wake`. The host has to save `custodies` before it carries out any effects. Nothing
 // else survives a crash.
+part worker_terms
+
 import ./accounts { Account, Event }
 import ./custody { Custody, Handover }
 import ./lanes { Lane, Outcome }
@@ -11,8 +13,8 @@ import ./protocol { Call, Carried, Effect, Envelope, Message, Node, PartnerId, W
 
 pub type Worker {
   pub readonly id: WorkerId,
-  policy: Policy,
-  custodies: Map<PartnerId, Custody> = Map(),
+  pub readonly policy: Policy,
+  pub readonly custodies: Map<PartnerId, Custody> = Map(),
   calls: Map<PartnerId, Call> = Map(),      // The open calls, each of which occupies a sender.
   resend_at: Map<PartnerId, Time> = Map(),  // When to repeat each handover.
 }
@@ -32,6 +34,12 @@ pub type Worker {
   claim @calls.size <= if @id.pool == :fast { @policy.fast_senders } else { @policy.slow_senders }
   claim @calls.values().count(call => call.lane == :trial) <= @policy.trial_senders
 
+  // Until a handover is known to have arrived, it has a time at which it'll be sent again.
+  claim every partner, custody in @custodies {
+    if custody.place is :leaving(_) { @resend_at.has(partner) }
+  }
+  claim every method { @id == old @id and @policy == old @policy }
+
 pub fn Worker.new(id: WorkerId, policy: Policy) -> Worker { Worker { id, policy } }
 
 // Makes this worker the partner's home in its pool. A partner starts in the fast one.
@@ -48,6 +56,28 @@ pub fn Worker.account(self, partner: PartnerId) -> read Account? {
 }
 
 pub fn Worker.receive(edit self, envelope: Envelope, now: Time, edit effects: List<Effect>) {
+  claim every other: PartnerId {
+    other == envelope.partner or identical(@custodies.get(other), (old @custodies).get(other))
+  }
+
+  claim (old effects).is_prefix_of(effects)
+  claim (old @custodies).get(envelope.partner) is some(before)
+    and @custodies.get(envelope.partner) is some(after)
+    and has_received(before, after, envelope.message)
+
+  // It makes no call, and sends nothing but an answer. Every handover gets one.
+  claim every i in old effects.size..effects.size {
+    match effects[i] {
+      :send(answer) => @is_answer(answer, envelope)
+      :call(_) => false
+      :note(_, _) => true
+    }
+  }
+
+  claim if envelope.message is :handover(_) {
+    sends_about(envelope.partner, effects, old effects.size)
+  }
+
   partner = envelope.partner
   match envelope.message {
     :events(events) => if @store(partner, events, now) is some(count) {
@@ -74,6 +104,11 @@ pub fn Worker.hear_reply(
   now: Time,
   edit effects: List<Effect>,
 ) {
+  claim @follows(old self) and adds_only_notes(old effects, effects)
+
+  // A handover is due as soon as the partner is given up.
+  claim @has_scheduled_new_handovers(old self, now)
+
   if @calls.get(call.partner) != call or now > call.deadline() { return }
   @finish(call, if is_accepted { :accepted } else { :refused }, now, edit effects)
 }
@@ -98,12 +133,39 @@ pub fn Worker.act(edit self, now: Time, edit effects: List<Effect>) {
   // It leaves no sender idle that a partner could use.
   claim every partner: PartnerId { not @could_call(partner, now) }
 
+  // Each handover that's new or due is sent, and is due again after `resend_ms`.
+  claim @follows(old self)
+  claim every partner: PartnerId {
+    if @is_leaving(partner) {
+      if (old self).is_leaving(partner) and (old @resend_at)[partner] > now {
+        @resend_at[partner] == (old @resend_at)[partner]
+      } else {
+        @resend_at[partner] == now + @policy.resend_ms
+          and sends_about(partner, effects, old effects.size)
+      }
+    }
+  }
+
+  // It sends nothing else.
+  claim every i in old effects.size..effects.size {
+    if effects[i] is :send(envelope) { @is_handing_over(envelope) }
+  }
+
   for call in @calls.values().filter(call => call.deadline() <= now) {
+    invariant @follows(old self) and @has_scheduled_new_handovers(old self, now)
+    invariant adds_only_notes(old effects, effects)
+
     @finish(call, :timed_out, now, edit effects)
   }
 
   @send_handovers(now, edit effects)
+  spec before_calls = self
+  spec handovers = effects
   loop {
+    invariant @follows(before_calls) and identical(@resend_at, before_calls.resend_at)
+    invariant every partner: PartnerId { @is_leaving(partner) == before_calls.is_leaving(partner) }
+    invariant handovers.is_prefix_of(effects)
+
     call = @start_call(now, edit effects) else return
     effects.push(:call(call))
   }
@@ -111,7 +173,8 @@ pub fn Worker.act(edit self, now: Time, edit effects: List<Effect>) {
 
 // When there will next be something to do, if nothing arrives first. Ask just after `act`.
 pub fn Worker.next_wake(self, now: Time) -> Time? {
-  // The worker doesn't sleep through a timeout, or through a moment when it could make a call.
+  // The worker doesn't sleep through a resend, a timeout or a moment when it could make a call.
+  claim every _, due in @resend_at { result is some(at) and at <= due }
   claim every _, call in @calls { result is some(at) and at <= call.started + call.timeout_ms }
   claim every partner: PartnerId, later: Time {
     if @could_call(partner, later) and not @could_call(partner, now) {
@@ -135,9 +198,18 @@ pub fn Worker.next_wake(self, now: Time) -> Time? {
 
 // Starts again after a crash, from what was on disk.
 pub fn Worker.restart(edit self, now: Time) {
+  claim @follows(old self)
+  claim every partner: PartnerId {
+    if @is_leaving(partner) { @resend_at[partner] == now }
+  }
+
   @calls.clear()
   @resend_at.clear()
   for partner, edit custody in @custodies {
+    invariant every seen, kept in @custodies {
+      if not _rest.has(seen) and kept.place is :leaving(_) { @resend_at.get(seen) == now }
+    }
+
     if edit custody.account() is some(account) { account.recover() }
     if custody.place is :leaving(_) { @resend_at[partner] = now }
   }
@@ -148,8 +220,37 @@ fn Worker.send(self, to: Node, partner: PartnerId, take message: Message) -> Eff
 }
 
 fn Worker.send_handovers(edit self, now: Time, edit effects: List<Effect>) {
+  claim identical(self, Worker { ..old self, resend_at: @resend_at })
+  claim (old effects).is_prefix_of(effects)
+  claim every i in old effects.size..effects.size {
+    effects[i] is :send(envelope) and @is_handing_over(envelope)
+  }
+
+  claim every partner, at in old @resend_at {
+    if @is_leaving(partner) {
+      if at > now {
+        @resend_at[partner] == at
+      } else {
+        @resend_at[partner] == now + @policy.resend_ms
+          and sends_about(partner, effects, old effects.size)
+      }
+    }
+  }
+
   other_pool = if @id.pool == :fast { Pool.slow } else { :fast }
-  for partner in @resend_at.keys() {
+  partners = @resend_at.keys()
+  for done, partner in partners {
+    invariant every seen, at in old @resend_at {
+      if @is_leaving(seen) {
+        if at > now or not partners[..done].has(seen) {
+          @resend_at[seen] == at
+        } else {
+          @resend_at[seen] == now + @policy.resend_ms
+            and sends_about(seen, effects, old effects.size)
+        }
+      }
+    }
+
     :leaving(handover) = @custodies[partner].place else {
       @resend_at.swap_remove(partner)
       continue
@@ -262,35 +363,6 @@ fn Worker.used_share(self, partner: PartnerId) -> Int {
   @account(partner)?.used_share else panic("a busy partner is held")
 }
 
-// Whether the partner is ready, and a sender that it may use is free. This and `is_next` state the
-// rules without the helpers that the code uses.
-spec fn Worker.could_call(self, partner: PartnerId, now: Time) -> Bool {
-  senders = if @id.pool == :fast { @policy.fast_senders } else { @policy.slow_senders }
-  trials = @calls.values().count(call => call.lane == :trial)
-  @custodies.get(partner) is some(custody)
-    and custody.place is :held(account)
-    and account.backlog.size > 0
-    and not account.is_in_call
-    and account.ready_at <= now
-    and @calls.size < senders
-    and (account.standing.lane != :trial or trials < @policy.trial_senders)
-}
-
-spec fn Worker.is_next(self, partner: PartnerId, now: Time) -> Bool {
-  @could_call(partner, now) and every rival: PartnerId {
-    if @could_call(rival, now) {
-      @custodies[partner].place is :held(chosen)
-        and @custodies[rival].place is :held(other)
-        and (chosen.used_share, chosen.ready_at, partner)
-          <= (other.used_share, other.ready_at, rival)
-    }
-  }
-}
-
-spec fn adds_only_notes(before: [Effect], after: [Effect]) -> Bool {
-  before.is_prefix_of(after) and every i in before.size..after.size { after[i] is :note(_, _) }
-}
-
 // Gives a free sender to the partner that's next in line, if there are both.
 fn Worker.start_call(edit self, now: Time, edit effects: List<Effect>) -> Call? {
   // The call is for the partner's first undelivered event.
@@ -309,6 +381,8 @@ fn Worker.start_call(edit self, now: Time, edit effects: List<Effect>) -> Call? 
   }
 
   claim adds_only_notes(old effects, effects)
+  claim @follows(old self) and identical(@resend_at, old @resend_at)
+  claim every partner: PartnerId { @is_leaving(partner) == (old self).is_leaving(partner) }
 
   if not @has_free_sender() { return none }
   has_trial_sender = @has_trial_sender()
@@ -332,13 +406,15 @@ fn Worker.start_call(edit self, now: Time, edit effects: List<Effect>) -> Call? 
 }
 
 fn Worker.finish(edit self, call: Call, outcome: Outcome, now: Time, edit effects: List<Effect>) {
+  claim @follows(old self) and adds_only_notes(old effects, effects)
+  claim @has_scheduled_new_handovers(old self, now)
+
   partner = call.partner
   lane = @end_call(partner, outcome, now)
   effects.push(:note(partner, :ended(call, outcome)))
   if lane != call.lane { effects.push(:note(partner, :entered(lane))) }
   if @custodies[partner].place is :leaving(handover) {
     effects.push(:note(partner, :gave_up(carried(handover.account.value))))
-    @resend_at[partner] = now
   }
 }
 
@@ -350,7 +426,11 @@ fn Worker.end_call(edit self, partner: PartnerId, outcome: Outcome, now: Time) -
   edit account = custody.account() else panic("a partner in a call is held")
   account.end_call(outcome, min(now, call.deadline()) - call.started, call.timeout_ms, @policy, now)
   lane = account.standing.lane
-  if lane.pool != @id.pool { custody.give_up() }
+  if lane.pool != @id.pool {
+    custody.give_up()
+    @resend_at[partner] = now
+  }
+
   lane
 }
 
