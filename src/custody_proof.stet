@@ -1,77 +1,120 @@
-// A proof that a partner has exactly one keeper, under any loss, delay or repeat of messages.
+// A proof that a partner has exactly one keeper, under any crash, and any loss, delay or repeat of
+// messages.
 //
-// A Pair is one partner's two workers, running the real Custody code, with every message that was
-// ever sent to each. Its methods are all that can happen to them. A message stays for good, so it
-// may arrive at any later time, many times or never. A crash changes nothing, since a Custody is on
-// disk. The program doesn't run this module.
-import ./accounts { Account }
-import ./custody { Custody, Handover }
-
-type Side { custody: Custody, handovers: List<Handover> = [], receipts: List<Size> = [] }
+// A Pair is one partner's two workers, running the real Worker code, with every message about it
+// that was ever sent. Its methods are all that a host can do to them, at any times and in any
+// order. A message stays for good, so it may arrive at any later time, many times or never. The
+// program doesn't run this module.
+import ./policy { Policy, Pool, Time }
+import ./protocol { Call, Effect, Envelope, PartnerId }
+import ./worker { Worker }
 
 // Each step happens at `near`, and `turn` swaps the two.
-pub type Pair { near: Side, far: Side }
+pub type Pair { partner: PartnerId, near: Worker, far: Worker, effects: List<Effect> = [] }
+  claim is_home(@near, @far.policy, @partner) and is_home(@far, @near.policy, @partner)
+  claim @near.id.pool != @far.id.pool
+
   // The partner is never served by both workers.
-  claim not (holds(@near) and holds(@far))
+  claim not (holds(@near, @partner) and holds(@far, @partner))
 
   // It's never dropped: one of them serves it, or is repeating a handover that the other will take.
-  claim holds(@near) or holds(@far) or is_passing(@near, @far) or is_passing(@far, @near)
-  claim agrees(@near, @far) and agrees(@far, @near)
-
-spec fn holds(side: Side) -> Bool { side.custody.place is :held(_) }
-
-spec fn is_passing(giver: Side, taker: Side) -> Bool {
-  giver.custody.place is :leaving(_) and giver.custody.last_move == taker.custody.last_move + 1
-}
-
-// Of all the handovers that were ever sent to `side`, it would take only the current one.
-spec fn agrees(side: Side, other: Side) -> Bool {
-  (if holds(side) { side.custody.last_move == other.custody.last_move })
-    and (every move in side.receipts { move <= other.custody.last_move })
-    and every handover in side.handovers {
-      handover.move <= other.custody.last_move
-        and if handover.move > side.custody.last_move {
-          other.custody.place is :leaving(current) and identical(current, handover)
-        }
-    }
-}
-
-pub fn Pair.new() -> Pair {
-  Pair {
-    near: Side { custody: Custody.holding(Account.new()) },
-    far: Side { custody: Custody.empty() },
+  claim holds(@near, @partner)
+    or holds(@far, @partner)
+    or is_passing(@near, @far, @partner)
+    or is_passing(@far, @near, @partner)
+  claim if holds(@near, @partner) or holds(@far, @partner) {
+    @near.custodies[@partner].last_move == @far.custodies[@partner].last_move
   }
+  claim every i in 0..@effects.size {
+    if @effects[i] is :send(envelope) and envelope.partner == @partner {
+      agrees(envelope, @near, @far) and agrees(envelope, @far, @near)
+    }
+  }
+
+spec fn is_home(side: Worker, policy: Policy, partner: PartnerId) -> Bool {
+  side.custodies.has(partner) and side.id == protocol.home(partner, side.id.pool, policy)
+}
+
+spec fn holds(side: Worker, partner: PartnerId) -> Bool {
+  side.custodies.get(partner) is some(custody) and custody.place is :held(_)
+}
+
+spec fn is_passing(giver: Worker, taker: Worker, partner: PartnerId) -> Bool {
+  giver.custodies.get(partner) is some(given)
+    and taker.custodies.get(partner) is some(taken)
+    and given.place is :leaving(_)
+    and given.last_move == taken.last_move + 1
+}
+
+// Of all the handovers that were ever sent to `side`, it would take only the current one. And it's
+// sent a receipt only for a move that the other has taken.
+spec fn agrees(envelope: Envelope, side: Worker, other: Worker) -> Bool {
+  if envelope.to != :worker(side.id) { return true }
+  here = side.custodies.get(envelope.partner) else return false
+  there = other.custodies.get(envelope.partner) else return false
+  match envelope.message {
+    :receipt(move) => move <= there.last_move
+    :handover(handover) => envelope.from == :worker(other.id)
+      and handover.move <= there.last_move
+      and if handover.move > here.last_move {
+        there.place is :leaving(current) and identical(current, handover)
+      }
+    :events(_) | :stored(_) => true
+  }
+}
+
+fn home_of(partner: PartnerId, pool: Pool, policy: Policy) -> Worker {
+  var home = Worker.new(protocol.home(partner, pool, policy), policy)
+  home.enroll(partner)
+  home
+}
+
+pub fn Pair.new(partner: PartnerId, policy: Policy) -> Pair {
+  Pair { partner, near: home_of(partner, :fast, policy), far: home_of(partner, :slow, policy) }
 }
 
 pub fn Pair.turn(edit self) { swap(edit @near, edit @far) }
 
-// Stands for any work on the account.
-pub fn Pair.serve(edit self, take changed: Account) {
-  if edit @near.custody.account() is some(account) { account = changed }
+pub fn Pair.act(edit self, now: Time) {
+  // Whatever it sends about the partner goes to the other worker.
+  claim every i in old @effects.size..@effects.size {
+    if @effects[i] is :send(envelope) and envelope.partner == @partner {
+      envelope.to == :worker(@far.id)
+    }
+  }
+
+  @near.act(now, edit @effects)
 }
 
-pub fn Pair.give_up(edit self) {
-  if @near.custody.place is :held(_) { @near.custody.give_up() }
+pub fn Pair.hear_reply(edit self, call: Call, is_accepted: Bool, now: Time) {
+  @near.hear_reply(call, is_accepted, now, edit @effects)
 }
 
-pub fn Pair.send_handover(edit self) {
-  if @near.custody.place is :leaving(handover) { @far.handovers.push(handover) }
-}
+pub fn Pair.crash_and_restart(edit self, now: Time) { @near.restart(now) }
 
-pub fn Pair.deliver_handover(edit self, which: Size) {
+pub fn Pair.deliver(edit self, which: Size, now: Time) {
   // An account that's taken over is the very one that the other worker gave up last.
-  claim if not holds(old @near) and @near.custody.place is :held(account) {
-    @far.custody.place is :leaving(current) and identical(account, current.account.value)
+  claim if not holds(old @near, @partner) and @near.custodies[@partner].place is :held(account) {
+    @far.custodies[@partner].place is :leaving(current)
+      and identical(account, current.account.value)
   }
 
   // A worker that's serving the partner never has its work replaced.
-  claim if holds(old @near) { identical(@near, old @near) }
+  claim if holds(old @near, @partner)
+      and (old @effects).get(which) is some(:send(envelope))
+      and envelope.message is :handover(_) {
+    identical(@near.custodies[@partner], (old @near).custodies[@partner])
+  }
 
-  handover = @near.handovers.get(which) else return
-  _ = @near.custody.take_over(handover)
-  @far.receipts.push(handover.move)
+  some(:send(envelope)) = @effects.get(which) else return
+  if envelope.partner == @partner and envelope.to == :worker(@near.id) {
+    @near.receive(envelope, now, edit @effects)
+  }
 }
 
-pub fn Pair.deliver_receipt(edit self, which: Size) {
-  @near.custody.take_receipt(@near.receipts.get(which) else return)
+// The workers have other partners too, about which anything at all may arrive.
+pub fn Pair.enroll_another(edit self, other: PartnerId) { @near.enroll(other) }
+
+pub fn Pair.hear_of_another(edit self, envelope: Envelope, now: Time) {
+  if envelope.partner != @partner { @near.receive(envelope, now, edit @effects) }
 }
