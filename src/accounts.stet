@@ -40,6 +40,7 @@ pub fn Account.stored(self) -> Int { @delivered + @backlog.size }
 pub fn Account.store(edit self, event: Event, now: Time) {
   claim @stored() == old @stored() + if event.number == old @stored() + 1 { 1 } else { 0 }
   claim every i in 0..old @backlog.size { @backlog[i] == (old @backlog)[i] }
+  claim every i in old @backlog.size..@backlog.size { @backlog[i] == event }
   claim identical(self, Account { ..old self, backlog: @backlog, ready_at: @ready_at })
 
   // A wait begins when there's first something to send, and no other offer restarts it.
@@ -104,7 +105,9 @@ pub fn Account.end_call(
   // An event leaves the backlog only when the partner has accepted it.
   claim @stored() == old @stored()
   claim if outcome == :accepted {
-    @delivered == old @delivered + 1 and @attempts == 0
+    @delivered == old @delivered + 1
+      and @attempts == 0
+      and every i in 0..@backlog.size { @backlog[i] == (old @backlog)[i + 1] }
   } else {
     identical(@backlog, old @backlog) and @attempts == old @attempts
   }

@@ -26,6 +26,15 @@ pub fn Custody.account(self) -> edit Account? {
   if edit @place is :held(account) { account } else { none }
 }
 
+// The account that's on disk here, whether it's held or in a handover.
+pub spec fn Custody.saved(self) -> Account? {
+  match @place {
+    :held(account) => account
+    :leaving(handover) => handover.account.value
+    :elsewhere => none
+  }
+}
+
 pub fn Custody.give_up(edit self) {
   require @place is :held(_)
 

@@ -28,6 +28,7 @@ pub type Worker {
       and @custodies.get(partner) is some(custody)
       and custody.place is :held(account)
       and account.is_in_call
+      and account.backlog.get(0) == call.event
       and account.standing.lane == call.lane
   }
   claim every _, call in @calls { (@id.pool == :fast) == (call.lane == :fast) }
@@ -78,6 +79,16 @@ pub fn Worker.receive(edit self, envelope: Envelope, now: Time, edit effects: Li
     sends_about(envelope.partner, effects, old effects.size)
   }
 
+  // A keeper answers every offer, and stores the event that it needs next if that's in it.
+  claim if envelope.message is :events(events)
+      and (old @custodies)[envelope.partner].place is :held(was) {
+    sends_about(envelope.partner, effects, old effects.size)
+      and @custodies[envelope.partner].place is :held(account)
+      and every event in events.value {
+        if event.number == was.stored() + 1 { account.stored() >= event.number }
+      }
+  }
+
   partner = envelope.partner
   match envelope.message {
     :events(events) => if @store(partner, events, now) is some(count) {
@@ -106,6 +117,10 @@ pub fn Worker.hear_reply(
 ) {
   claim @follows(old self) and adds_only_notes(old effects, effects)
 
+  // An event leaves a backlog just when the partner accepts the open call that carries it.
+  spec is_delivery = is_accepted and (old self).is_awaiting(call, now)
+  claim @keeps_events(old self, if is_delivery { call.partner } else { none })
+
   // A handover is due as soon as the partner is given up.
   claim @has_scheduled_new_handovers(old self, now)
 
@@ -116,6 +131,7 @@ pub fn Worker.hear_reply(
 // Does everything that's due: ends the calls that have timed out, sends handovers and starts calls.
 pub fn Worker.act(edit self, now: Time, edit effects: List<Effect>) {
   claim (old effects).is_prefix_of(effects)
+  claim @follows(old self) and @keeps_events(old self, none)
 
   // The calls that it makes are the ones that `start_call` chose, so each goes to the next in line.
   claim every i in old effects.size..effects.size {
@@ -134,7 +150,6 @@ pub fn Worker.act(edit self, now: Time, edit effects: List<Effect>) {
   claim every partner: PartnerId { not @could_call(partner, now) }
 
   // Each handover that's new or due is sent, and is due again after `resend_ms`.
-  claim @follows(old self)
   claim every partner: PartnerId {
     if @is_leaving(partner) {
       if (old self).is_leaving(partner) and (old @resend_at)[partner] > now {
@@ -153,7 +168,7 @@ pub fn Worker.act(edit self, now: Time, edit effects: List<Effect>) {
 
   for call in @calls.values().filter(call => call.deadline() <= now) {
     invariant @follows(old self) and @has_scheduled_new_handovers(old self, now)
-    invariant adds_only_notes(old effects, effects)
+    invariant @keeps_events(old self, none) and adds_only_notes(old effects, effects)
 
     @finish(call, :timed_out, now, edit effects)
   }
@@ -164,7 +179,7 @@ pub fn Worker.act(edit self, now: Time, edit effects: List<Effect>) {
   loop {
     invariant @follows(before_calls) and identical(@resend_at, before_calls.resend_at)
     invariant every partner: PartnerId { @is_leaving(partner) == before_calls.is_leaving(partner) }
-    invariant handovers.is_prefix_of(effects)
+    invariant @keeps_events(old self, none) and handovers.is_prefix_of(effects)
 
     call = @start_call(now, edit effects) else return
     effects.push(:call(call))
@@ -198,7 +213,7 @@ pub fn Worker.next_wake(self, now: Time) -> Time? {
 
 // Starts again after a crash, from what was on disk.
 pub fn Worker.restart(edit self, now: Time) {
-  claim @follows(old self)
+  claim @follows(old self) and @keeps_events(old self, none)
   claim every partner: PartnerId {
     if @is_leaving(partner) { @resend_at[partner] == now }
   }
@@ -278,7 +293,16 @@ fn Worker.take_over(edit self, partner: PartnerId, handover: Handover) -> Bool {
 // Returns how many of the partner's events are now stored, or none if it isn't held here.
 fn Worker.store(edit self, partner: PartnerId, events: [Event], now: Time) -> Int? {
   edit account = try enrolled(edit @custodies, partner).account()
-  for event in events { account.store(event, now) }
+  spec before = account
+  for done, event in events {
+    invariant has_stored_from(before, account, events)
+    invariant every i in 0..done {
+      events[i].number != before.stored() + 1 or account.stored() > before.stored()
+    }
+
+    account.store(event, now)
+  }
+
   account.stored()
 }
 
@@ -381,7 +405,8 @@ fn Worker.start_call(edit self, now: Time, edit effects: List<Effect>) -> Call? 
   }
 
   claim adds_only_notes(old effects, effects)
-  claim @follows(old self) and identical(@resend_at, old @resend_at)
+  claim @follows(old self) and @keeps_events(old self, none)
+  claim identical(@resend_at, old @resend_at)
   claim every partner: PartnerId { @is_leaving(partner) == (old self).is_leaving(partner) }
 
   if not @has_free_sender() { return none }
@@ -408,6 +433,7 @@ fn Worker.start_call(edit self, now: Time, edit effects: List<Effect>) -> Call? 
 fn Worker.finish(edit self, call: Call, outcome: Outcome, now: Time, edit effects: List<Effect>) {
   claim @follows(old self) and adds_only_notes(old effects, effects)
   claim @has_scheduled_new_handovers(old self, now)
+  claim @keeps_events(old self, if outcome == :accepted { call.partner } else { none })
 
   partner = call.partner
   lane = @end_call(partner, outcome, now)
@@ -465,6 +491,7 @@ spec fn is_forgiven(before: Custody, after: Custody, ms: Int) -> Bool {
   after.place is :held(account)
     and account.used_share == max(was.used_share - ms, 0)
     and account.delivered == was.delivered
+    and identical(account.backlog, was.backlog)
     and account.attempts == was.attempts
     and account.ready_at == was.ready_at
     and account.is_in_call == was.is_in_call

@@ -89,8 +89,11 @@ spec fn Worker.has_scheduled_new_handovers(self, before: Worker, now: Time) -> B
 // What a message does to the custody of the partner that it's about.
 pub spec fn has_received(before: Custody, after: Custody, message: Message) -> Bool {
   match message {
-    :events(_) if before.place is :held(_) =>
-      after.place is :held(_) and after.last_move == before.last_move
+    :events(events) if before.place is :held(was) => {
+      after.place is :held(account)
+        and has_stored_from(was, account, events)
+        and after.last_move == before.last_move
+    }
     :handover(handover) if handover.move > before.last_move => {
       after.place is :held(account)
         and identical(account, handover.account.value)
@@ -116,4 +119,41 @@ pub spec fn Worker.is_answer(self, answer: Envelope, asked: Envelope) -> Bool {
         asked.message is :handover(handover) and move == handover.move and move <= custody.last_move
       else => false
     }
+}
+
+// Whether `after` has the events of `before`, apart from the first `delivered`.
+pub spec fn has_events_of(before: Account, after: Account, delivered: Int) -> Bool {
+  delivered >= 0
+    and after.delivered == before.delivered + delivered
+    and after.backlog.size == before.backlog.size - delivered
+    and every i in 0..after.backlog.size { after.backlog[i] == before.backlog[i + delivered] }
+}
+
+// Whether no backlog has changed, except that `accepter`'s has lost its first event.
+pub spec fn Worker.keeps_events(self, before: Worker, accepter: PartnerId?) -> Bool {
+  every partner, custody in before.custodies {
+    if custody.saved() is some(was) {
+      @custodies.get(partner) is some(kept)
+        and kept.saved() is some(account)
+        and has_events_of(was, account, if accepter == partner { 1 } else { 0 })
+    }
+  }
+}
+
+// Whether the backlog has only grown, by some of the events that were offered.
+pub spec fn has_stored_from(before: Account, after: Account, offered: [Event]) -> Bool {
+  after.delivered == before.delivered
+    and after.backlog.size >= before.backlog.size
+    and every i in 0..after.backlog.size {
+      if i < before.backlog.size {
+        after.backlog[i] == before.backlog[i]
+      } else {
+        offered.has(after.backlog[i])
+      }
+    }
+}
+
+// Whether a reply to this call would still count.
+pub spec fn Worker.is_awaiting(self, call: Call, now: Time) -> Bool {
+  @calls.get(call.partner) == call and now <= call.started + call.timeout_ms
 }
