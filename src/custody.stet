@@ -1,8 +1,8 @@
 // How a partner's account passes between its fast worker and its slow one.
 //
 // The worker that gives it up stops serving it, and repeats a numbered handover until it gets a
-// receipt. The other takes each number at most once. src/custody_proof.stet shows that this is safe
-// whatever the network does.
+// receipt. The other takes each number at most once. src/delivery_proof.stet shows that this is
+// safe whatever the network does.
 import ./accounts { Account }
 
 // The account is frozen so that a repeat doesn't copy the backlog.
