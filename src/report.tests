@@ -1,6 +1,6 @@
 import ./network { Conditions, Outage }
 import ./policy { Policy }
-import ./protocol { WorkerId }
+import ./protocol { MessageKind, WorkerId }
 import ./scenario { Events, Loss, Partner }
 import ./scripts { Phase, Reply }
 
@@ -63,6 +63,26 @@ test "a lost repeat of an earlier handover isn't counted against a later move" {
   back = report_of(scenario).partners[0].lanes[3]
   expect (back.reason, back.at_ms) == (:passed_trial, 3_720) and back.arrival?.at_ms == 3_730
   expect back.lost_handovers == 0
+}
+
+test "each lost message is counted once, and a duplicate isn't a loss" {
+  var scenario = scene([:stall, :accept(50)], 1)
+  scenario.network.duplicate_percent = each(0, 100)
+  expect report_of(scenario).lost_messages == 0
+
+  message = each(MessageKind.all)
+  scenario.losses.push(Loss { message, partner: "ann", count: 3 })
+  report = report_of(scenario)
+  expect report.lost_messages == 3
+  expect report.partners[0].lanes[1].lost_handovers == if message == :handover { 3 } else { 0 }
+}
+
+test "each copy of a message that reaches a worker while it's down is lost" {
+  var scenario = scene([:accept(50)], 1)
+  scenario.crashes.push(Outage { node: slow_1, at_ms: 0, for_ms: 100 })
+  expect report_of(scenario).lost_messages == 1
+  scenario.network.duplicate_percent = 100
+  expect report_of(scenario).lost_messages == 2
 }
 
 test "a call that a crash cut off is reported, and its time counts until the crash" {

@@ -104,6 +104,18 @@ test "overlapping crashes keep a worker down until the last ends, and then its c
     == ["10 fast 1/1", "500 fast 1/2", "600 fast 2/1"]
 }
 
+test "the outbox offers its events as soon as it's back from a crash" {
+  scenario = Scenario {
+    ..scene([always_replies("ann", :accept(100))], 1),
+    losses: [Loss { message: :events, partner: "ann" }],
+  }
+
+  expect run(scenario).story() == ["260 fast 1/1"]
+
+  crashes = [Outage { node: :outbox, at_ms: 20, for_ms: 30 }]
+  expect run(Scenario { ..scenario, crashes }).story() == ["60 fast 1/1"]
+}
+
 test "a reply at the very deadline counts, and one after it doesn't" {
   expect run(scene([always_replies("ann", :accept(2_000))], 1)).story() == ["10 fast 1/1"]
   expect run(scene([always_replies("ann", :accept(2_001))], 1)).calls().size == 4
