@@ -35,6 +35,11 @@ pub type Worker {
   claim @calls.size <= if @id.pool == :fast { @policy.fast_senders } else { @policy.slow_senders }
   claim @calls.values().count(call => call.lane == :trial) <= @policy.trial_senders
 
+  // No partner is kept waiting for a call that isn't open.
+  claim every partner, custody in @custodies {
+    if custody.saved() is some(account) and account.is_in_call { @calls.has(partner) }
+  }
+
   // Until a handover is known to have arrived, it has a time at which it'll be sent again.
   claim every partner, custody in @custodies {
     if custody.place is :leaving(_) { @resend_at.has(partner) }
@@ -225,6 +230,12 @@ pub fn Worker.restart(edit self, now: Time) {
       if not _rest.has(seen) and kept.place is :leaving(_) { @resend_at.get(seen) == now }
     }
 
+    invariant every seen, kept in @custodies {
+      if kept.saved() is some(account) and account.is_in_call {
+        _rest.has(seen) and kept.place is :held(_)
+      }
+    }
+
     if edit custody.account() is some(account) { account.recover() }
     if custody.place is :leaving(_) { @resend_at[partner] = now }
   }
@@ -280,7 +291,7 @@ fn Worker.send_handovers(edit self, now: Time, edit effects: List<Effect>) {
 
 // Returns whether the handover was new.
 fn Worker.take_over(edit self, partner: PartnerId, handover: Handover) -> Bool {
-  require handover.account.standing.lane.pool == @id.pool
+  require handover.account.standing.lane.pool == @id.pool, not handover.account.is_in_call
 
   edit custody = enrolled(edit @custodies, partner)
   if custody.place is :held(_) and handover.move > custody.last_move {
