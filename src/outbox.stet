@@ -106,6 +106,15 @@ pub spec fn keeps_others(before: [Feed], after: [Feed], partner: Int) -> Bool {
     and every i in 0..after.size { i == partner or identical(after[i], before[i]) }
 }
 
+// Each offer is due when it was, or else at once.
+spec fn puts_off_none(
+  before: Map<PartnerId, Time>,
+  after: Map<PartnerId, Time>,
+  now: Time,
+) -> Bool {
+  every partner, at in after { at == now or before.get(partner) == at }
+}
+
 pub fn Outbox.new(partners: Size, policy: Policy) -> Outbox {
   claim result.feeds.size == partners and every feed in result.feeds { feed.published == 0 }
 
@@ -121,6 +130,7 @@ pub fn Outbox.publish(edit self, partner: PartnerId, invoice: Str, now: Time) ->
   claim result.invoice == invoice
   claim has_added((old @feeds)[partner].unstored, @feeds[partner].unstored, result)
   claim keeps_others(old @feeds, @feeds, partner)
+  claim puts_off_none(old @send_at, @send_at, now)
 
   event = @feeds[partner].add(invoice)
   if not @send_at.has(partner) { @send_at[partner] = now }
@@ -132,6 +142,7 @@ pub fn Outbox.receive(edit self, envelope: Envelope, now: Time) {
   claim envelope.message is :stored(count)
     and has_released((old @feeds)[envelope.partner], @feeds[envelope.partner], count)
   claim keeps_others(old @feeds, @feeds, envelope.partner)
+  claim puts_off_none(old @send_at, @send_at, now)
 
   :stored(count) = envelope.message else panic("the outbox is only told what's stored")
   edit feed = @feeds[envelope.partner]

@@ -31,6 +31,8 @@ pub Node is Shown, FromText {
 // out for itself.
 pub fn home(partner: PartnerId, pool: Pool, policy: Policy) -> WorkerId {
   claim result.pool == pool
+  claim result.number - 1
+    == partner % if pool == :fast { policy.fast_workers } else { policy.slow_workers }
 
   WorkerId { pool, number: partner % policy.workers(pool) + 1 }
 }
