@@ -119,9 +119,6 @@ pub fn Account.end_call(
   @standing.record(outcome, took_ms, policy, now)
   @is_in_call = false
   if outcome == :accepted {
-    // The prover knows `pop_front` by `items()`, and the backlog's claim by its indexes.
-    spec before = @backlog.items()
-    prove every i in 0..before.size { before[i] == @backlog[i] }
     @backlog.pop_front()
     @delivered += 1
     @attempts = 0

@@ -51,7 +51,6 @@ fn Feed.release(edit self, count: Int) {
   claim has_released(old self, self, count)
 
   while @unstored.first() is some(event) and event.number <= count {
-    invariant has_released(old self, self, @released())
     invariant @released() <= max(old @released(), count)
 
     // The prover knows `pop_front` by `items()`, and the queue's claim by its indexes.
