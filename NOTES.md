@@ -5,13 +5,15 @@ None.
 
 ## Rules that must always hold
 1. A slow partner never takes a sender that's reserved for healthy ones.
-2. A partner gets its events in order, and none is lost or skipped.
+2. A partner gets its events in order, and none is lost or skipped. The outbox keeps an event until
+   a worker has stored it.
 3. A repeated notification carries the same event number as the first.
 4. Moving a partner changes nothing about its backlog, its retry count or its used share.
 5. A partner is never served by two workers at once, and never left with none, whatever crashes
    or is lost.
 6. A partner returns to the fast pool only after the required run of timely replies.
-7. A free sender goes to the ready partner that has used the least of its share.
+7. A free sender goes to the ready partner that has used the least of its share. It never stays
+   idle while a partner that could use it is ready.
 8. Among equal shares, nobody is served ahead of a partner that has been ready longer and could use
    that sender.
 9. A partner is slow from the reply that earns its last allowed strike. Until then it uses one fast
@@ -47,6 +49,8 @@ None.
 - A reply at the very limit is in time, for both `timely_ms` and a timeout.
 - Events that are due together are numbered in the order listed. They're recorded even while the
   outbox is down, and those after `until_ms` are left out of the report.
+- A run ends at its last step, or at `until_ms` if work is left. That includes an unanswered offer
+  or handover, and a node that's still down.
 - A partition cuts a node off from the other nodes, but it can still call partners.
 - Lost messages include those that reach a node while it's down.
 - A move's lost handovers are the copies of its own handover that were lost before one arrived. A
