@@ -260,3 +260,23 @@ test "an event that takes no time to arrive ties with a retry that's due in that
   expect turns(Scenario { ..contest(events, [refuses_first("b"), steady("a")]), network: instant })
     == "a 0, b 400, b 1000, a 1400"
 }
+
+test "using a sender that nobody else wanted doesn't shut a partner out of a later rush" {
+  // For ten minutes there's a sender to spare. a is always in a call, and b makes a short one just
+  // as each of a's begins. Then b and c each get a backlog.
+  partners = [steady("a"), always_replies("b", :accept(50)), always_replies("c", :accept(50))]
+  scenario = Scenario {
+    ..contest([], partners),
+    events: [
+      Events { partner: "a", invoice: "", at_ms: 10, count: 1_600 },
+      Events { partner: "b", invoice: "", count: 1_500, every_ms: 400 },
+      Events { partner: "b", invoice: "", at_ms: 600_000, count: 12_000 },
+      Events { partner: "c", invoice: "", at_ms: 600_000, count: 12_000 },
+    ],
+    policy: Policy { fast_workers: 1 },
+  }
+
+  starts = run(scenario).calls().filter(call => call.partner == 0).map(call => call.started)
+  expect starts.size == 1_600
+  for i in 1..starts.size { expect starts[i] - starts[i - 1] <= 3_000 }
+}
