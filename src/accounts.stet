@@ -26,6 +26,7 @@ pub type Account {
   claim every i in 0..@backlog.size { @backlog[i].number == @delivered + 1 + i }
   claim if @is_in_call { @backlog.size > 0 }
   claim @used_share >= 0
+  claim every method except [begin_call] { @used_share <= old @used_share }
 
 pub fn Account.new() -> Account {
   claim result.standing.lane == :fast and not result.is_in_call
@@ -75,6 +76,9 @@ pub fn Account.forgive(edit self, ms: Int) {
 // out, so that a crash can't erase them. `end_call` gives back the time that wasn't used.
 pub fn Account.begin_call(edit self, timeout_ms: Millis) -> Event {
   require @is_waiting()
+
+  // Only a call adds to a share, so no partner can run up a debt that would shut it out later.
+  proved require @used_share <= timeout_ms
 
   // So until an event is accepted, every call repeats its number.
   claim result.number == @delivered + 1 and result == @backlog[0]

@@ -143,3 +143,38 @@ fn rounded_down(reply: Reply) -> Reply {
     :stall => :stall
   }
 }
+
+// One worker has more partners than senders. Every reply is timely, though it may take the whole
+// timeout. There are no events yet.
+pub fn healthy_scenario(edit rng: random.Rng) -> Scenario {
+  fast_senders = rng.between(1, 4)
+  partners = List.filled_by(fast_senders + rng.between(1, 3), i => {
+    replies = List.filled_by(rng.between(1, 3), _ => Reply.accept(10 * rng.between(1, 10)))
+    Partner { name: "p{i}", script: [Phase { replies }] }
+  })
+
+  Scenario {
+    partners,
+    events: [],
+    policy: Policy { fast_workers: 1, fast_senders, fast_timeout_ms: 100, timely_ms: 100 },
+    network: Conditions { max_delay_ms: 1 },
+  }
+}
+
+// The first partner has a backlog from the start. The others have occasional events for half a
+// minute, and then get backlogs too.
+pub fn quiet_then_rush(seed: Int) -> Scenario {
+  var rng = random.new(seed)
+  var scenario = healthy_scenario(edit rng)
+  rush_ms = 30_000
+  scenario.events.push(Events { partner: "p0", invoice: "", count: 1_000 })
+  for i in 1..scenario.partners.size {
+    every_ms = rng.between(100, 300)
+    scenario.events.append([
+      Events { partner: "p{i}", invoice: "", count: rush_ms.ceil_div(every_ms), every_ms },
+      Events { partner: "p{i}", invoice: "", at_ms: rush_ms, count: 100 },
+    ])
+  }
+
+  scenario
+}
