@@ -30,7 +30,9 @@ None.
 - A partner has one call open at a time. It hears a notification when the call starts, even if the
   call then times out, so every attempt after the first counts as a repeat.
 - Used share is how far a partner's sending time is ahead of the least served busy partner's on its
-  worker. Being idle saves up nothing.
+  worker. It's worked out as each call starts, and the busy partners are those that are then in a
+  call. The one that's called counts as at most one timeout ahead, so that's all that the others
+  can save up against it by being idle.
 - A partner is ready from the moment that it has an event at its worker, no open call and no retry
   left to wait for. Time with nothing to send doesn't count.
 - A wait isn't restarted by further or repeated events, a move, a crash or waiting for a trial

@@ -379,10 +379,16 @@ fn Auditor.check_call(edit self, node: Node, call: Call) {
     }
   }
 
-  // The clock keeps up with the least served of the partners that are now in a call.
+  // The clock keeps up with the least served of the partners that are now in a call. It never goes
+  // back, and is never more than a timeout behind a call's start.
   open = @open_calls(node)
   tags = open.map(other => @partners[other.partner].start_tag + call.started - other.started)
-  @clocks[node] = min(start_tag, tags.min() else start_tag)
+  @clocks[node] = max(@clocks[node], min(start_tag, tags.min() else start_tag))
+  if start_tag - @clocks[node] > call.timeout_ms {
+    @seen.add("lead at its limit")
+    @clocks[node] = start_tag - call.timeout_ms
+  }
+
   @last_called[node] = call.started
   @partners[call.partner] = Expected {
     ..partner,
@@ -474,6 +480,7 @@ test "the random scenarios reach the cases that matter, whatever the least delay
     "equal wait",
     "failed trial",
     "fast tie",
+    "lead at its limit",
     "lost events",
     "lost handover",
     "lost receipt",

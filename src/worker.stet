@@ -383,15 +383,18 @@ fn Worker.next_in_line(self, has_trial_sender: Bool, now: Time) -> PartnerId? {
   best
 }
 
-// The least that any busy partner has used by now, which becomes the new zero for all. Partners in
-// a call count too, or one with short calls would lose its due each time that another went past it.
-fn Worker.least_used_share(self, next: PartnerId, now: Time) -> Int {
+// The new zero for all shares, which is the least that any busy partner has used by now. Partners
+// in a call count too, or one with short calls would lose its due each time that another went past.
+//
+// They count as at most a timeout behind `next`, which is all that waiting for a sender can cost.
+// Any more is time that they spent idle, and it would add up for as long as their calls overlap.
+fn Worker.new_zero(self, next: PartnerId, now: Time) -> Int {
   var least = @used_share(next)
   for partner, call in @calls {
     least = min(least, @used_share(partner) - (call.deadline() - now))
   }
 
-  least
+  max(least, max(@used_share(next) - @policy.timeout_ms(@id.pool), 0))
 }
 
 fn Worker.used_share(self, partner: PartnerId) -> Int {
@@ -424,7 +427,7 @@ fn Worker.start_call(edit self, now: Time, edit effects: List<Effect>) -> Call? 
   has_trial_sender = @has_trial_sender()
   partner = try @next_in_line(has_trial_sender, now)
 
-  caught_up = @least_used_share(partner, now)
+  caught_up = @new_zero(partner, now)
   forgive_all(edit @custodies, caught_up)
 
   edit account = held(edit @custodies, partner)
