@@ -142,3 +142,18 @@ test "once stalled partners are moved, a healthy one doesn't wait for them" {
   together = Scenario { ..scenario, policy: Policy { ..scenario.policy, strikes: 1_000_000 } }
   expect report_of(together).partners[0].events.any(event => (event.delay_ms else 0) > 2_000)
 }
+
+test "a message isn't lost to a partition that hasn't begun" {
+  var scenario = scene([:accept(50)], 1)
+  scenario.network.partitions.push(Outage { node: fast_1, at_ms: 8, for_ms: 100 })
+  expect report_of(Scenario { ..scenario, until_ms: 5 }).lost_messages == 0
+  expect report_of(Scenario { ..scenario, until_ms: 10 }).lost_messages == 1
+}
+
+test "each copy of a message that runs into a partition is lost" {
+  var scenario = scene([:stall, :accept(50)], 1)  // The handover is sent at 2,010.
+  scenario.network.duplicate_percent = 100
+  scenario.network.partitions.push(Outage { node: slow_1, at_ms: 2_015, for_ms: 100 })
+  report = report_of(scenario)
+  expect (report.lost_messages, report.partners[0].lanes[1].lost_handovers) == (2, 2)
+}
