@@ -54,7 +54,8 @@ None.
 - A run ends at its last step, or at `until_ms` if work is left. That includes an unanswered offer
   or handover, and a node that's still down.
 - A partition cuts a node off from the other nodes, but it can still call partners.
-- Lost messages include those that reach a node while it's down.
+- A message that's lost as it's sent counts once. After that, each copy counts as lost when it's
+  due, if its receiver is then down or either node is in a partition.
 - A move's lost handovers are the copies of its own handover that were lost before one arrived. A
   lost repeat of an earlier move's handover counts only as a lost message.
 - All nodes read one clock, and a node's step is saved whole or not at all.

@@ -2,8 +2,9 @@
 // scenario, the journal and the messages that reach each node. It works out every lane, attempt,
 // share and wait for itself, and from those what the report has to say.
 import ./accounts { Event }
-import ./drawn { Delays, random_scenario, rounded, with_delays }
+import ./drawn { Delays, covers, random_scenario, rounded, with_delays }
 import ./lanes { Lane, Outcome }
+import ./network { Outage }
 import ./policy { Policy }
 import ./protocol { Call, Carried, Envelope, Node, WorkerId }
 import ./report {
@@ -83,6 +84,7 @@ fn Expected.close_call(edit self, ending: Ending, now: Int) {
 
 type Auditor {
   policy: Policy,
+  partitions: List<Outage>,
   partners: List<Expected>,
   now: Int = 0,
   clocks: Map<Node, Int> = Map(),
@@ -90,7 +92,8 @@ type Auditor {
   down: Set<Node> = Set(),
   crashes: Int = 0,
   lost_messages: Int = 0,
-  seen: Set<Text> = Set(),  // The interesting things that the run had.
+  is_loss_due: Bool = false,  // Whether the journal has yet to log a message that's been counted.
+  seen: Set<Text> = Set(),    // The interesting things that the run had.
 }
 
 fn dealt_to(id: Int, lane: Lane, policy: Policy) -> Node {
@@ -121,7 +124,12 @@ pub fn audit(scenario: Scenario) -> Findings {
   expect run == simulation.run(scenario)
   expect steps.filter_map(step => if step is :logged(entry) { entry } else { none }) == run.journal
 
-  var auditor = Auditor { policy: scenario.policy, partners }
+  var auditor = Auditor {
+    policy: scenario.policy,
+    partitions: scenario.network.partitions,
+    partners,
+  }
+
   for step in steps {
     auditor.advance_to(step.time())
     match step {
@@ -190,8 +198,9 @@ fn check_crashes(scenario: Scenario, run: Run) {
   var due = Set<(Node, Int, Bool)>()
   for crash in scenario.crashes {
     for at in [crash.at_ms, crash.at_ms + crash.for_ms] {
-      goes_down = is_down(scenario, crash.node, at)
-      if goes_down != is_down(scenario, crash.node, at - 1) and at <= (scenario.until_ms else at) {
+      goes_down = covers(scenario.crashes, crash.node, at)
+      if goes_down != covers(scenario.crashes, crash.node, at - 1)
+          and at <= (scenario.until_ms else at) {
         due.add((crash.node, at, goes_down))
       }
     }
@@ -201,16 +210,12 @@ fn check_crashes(scenario: Scenario, run: Run) {
     match entry.happening {
       :crashed => expect due.swap_remove((entry.node, entry.at, true))
       :restarted => expect due.swap_remove((entry.node, entry.at, false))
-      :called(_) | :noted(_, _) => expect not is_down(scenario, entry.node, entry.at)
+      :called(_) | :noted(_, _) => expect not covers(scenario.crashes, entry.node, entry.at)
       :published(_, _) | :lost(_, _, _) => {}
     }
   }
 
   expect due.is_empty()
-}
-
-fn is_down(scenario: Scenario, node: Node, time: Int) -> Bool {
-  scenario.crashes.any(crash => crash.node == node and 0 <= time - crash.at_ms < crash.for_ms)
 }
 
 // Nothing happens between the last step and `time`, so nothing may be due before it.
@@ -237,7 +242,9 @@ fn Auditor.advance_to(edit self, time: Int) {
 
 fn Auditor.check_arrival(edit self, envelope: Envelope) {
   edit partner = @partners[envelope.partner]
-  if @down.has(envelope.to) {
+  is_cut = [envelope.from, envelope.to].any(node => covers(@partitions, node, @now))
+  if is_cut or @down.has(envelope.to) {
+    @is_loss_due = true
     @lost_messages += 1
     if envelope.message is :handover(handover) {
       @count_lost_handover(envelope.partner, handover.move)
@@ -315,7 +322,7 @@ fn Auditor.check(edit self, entry: Entry) {
     }
     :lost(id, kind, _) => {
       @seen.add("lost {kind.name}")
-      if @down.has(node) { return }  // It was counted as it arrived.
+      if replace(edit @is_loss_due, false) { return }
       @lost_messages += 1
       if kind == :handover { @count_lost_handover(id, @partners[id].unreceipted[node]) }
     }

@@ -47,6 +47,10 @@ fn random_outages(policy: Policy, edit rng: random.Rng) -> List<Outage> {
   })
 }
 
+pub fn covers(outages: [Outage], node: Node, time: Int) -> Bool {
+  outages.any(outage => outage.node == node and 0 <= time - outage.at_ms < outage.for_ms)
+}
+
 pub fn random_scenario(seed: Int) -> Scenario {
   var rng = random.new(seed)
   policy = Policy {

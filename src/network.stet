@@ -36,7 +36,7 @@ pub fn Network.lose_next(edit self, kind: MessageKind, partner: PartnerId, count
   left = max(left, count)
 }
 
-// Returns the times at which a message that's sent now arrives. There are none if it's lost.
+// Returns when each copy of a message that's sent now is due. There are none if it's lost at once.
 pub fn Network.arrivals(edit self, envelope: Envelope, now: Time) -> List<Time> {
   key = (protocol.kind_of(envelope.message), envelope.partner)
   if edit @to_lose.get(key) is some(left) and left > 0 {
@@ -46,16 +46,15 @@ pub fn Network.arrivals(edit self, envelope: Envelope, now: Time) -> List<Time> 
 
   if @is_cut(envelope, now) or @happens(@conditions.loss_percent) { return [] }
 
-  var times = List<Time>()
-  for _ in 0..if @happens(@conditions.duplicate_percent) { 2 } else { 1 } {
-    arrival = now + @rng.between(@conditions.min_delay_ms, @conditions.max_delay_ms)
-    if not @is_cut(envelope, arrival) { times.push(arrival) }
-  }
-
-  times
+  copies = if @happens(@conditions.duplicate_percent) { 2 } else { 1 }
+  List.filled_by(
+    copies,
+    _ => now + @rng.between(@conditions.min_delay_ms, @conditions.max_delay_ms),
+  )
 }
 
-fn Network.is_cut(self, envelope: Envelope, time: Time) -> Bool {
+// Whether a partition stops a message that's sent or due at this time.
+pub fn Network.is_cut(self, envelope: Envelope, time: Time) -> Bool {
   @conditions.partitions.any(partition => {
     (partition.node == envelope.from or partition.node == envelope.to)
       and partition.at_ms <= time < partition.end()

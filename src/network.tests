@@ -35,5 +35,7 @@ test "a partition loses what's sent or would arrive during it" {
   node = each(stored(0).from, stored(0).to)
   partitions = [Outage { node, at_ms: 100, for_ms: 50 }]
   var network = Network.new(Conditions { min_delay_ms: 10, partitions })
-  expect [89, 90, 149, 150].map(now => network.arrivals(stored(0), now).size) == [1, 0, 0, 1]
+  due = [89, 90, 149, 150].flat_map(now => network.arrivals(stored(0), now))
+  expect due == [99, 100, 160]
+  expect due.map(at => network.is_cut(stored(0), at)) == [false, true, false]
 }

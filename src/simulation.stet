@@ -12,7 +12,7 @@ pub type Happening =
   | published(PartnerId, Event)
   | called(Call)
   | noted(PartnerId, Note)
-  | lost(PartnerId, MessageKind, move: Size?)  // Logged at the sender, or a receiver that's down.
+  | lost(PartnerId, MessageKind, move: Size?)  // Logged as it's sent, or where and when it's due.
   | crashed
   | restarted
 
@@ -172,7 +172,9 @@ fn World.publish(edit self, series: Size, left: Int) {
 }
 
 fn World.deliver(edit self, envelope: Envelope) {
-  if @is_down(envelope.to) { return @log_loss(envelope.to, envelope) }
+  if @is_down(envelope.to) or @network.is_cut(envelope, @now) {
+    return @log_loss(envelope.to, envelope)
+  }
 
   var effects = List<Effect>()
   match envelope.to {

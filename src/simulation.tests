@@ -7,7 +7,7 @@ import ./scripts { Phase, Reply }
 const fast_1: Node = :worker(WorkerId { pool: :fast, number: 1 })
 const slow_1: Node = :worker(WorkerId { pool: :slow, number: 1 })
 
-// A journal entry, or a message that reached a node, up or down, which the journal leaves out.
+// A journal entry, or a message that's due at a node, which may be down or out of reach.
 pub type Step = logged(Entry) | arrived(Envelope, at: Time)
 
 pub fn Step.time(self) -> Time {

@@ -1,7 +1,7 @@
 // Works out every message that the nodes have to send in a run, and when each arrives or is lost.
 // The network's delay is fixed and it leaves nothing to luck, so there's just one right answer.
-import ./drawn { random_scenario, rounded }
-import ./network { Conditions, Outage }
+import ./drawn { covers, random_scenario, rounded }
+import ./network { Conditions }
 import ./policy { Pool }
 import ./protocol { Envelope, MessageKind, Node }
 import ./scenario { Scenario }
@@ -21,10 +21,6 @@ type Traffic {
   due: Map<(Node, Size), Int> = Map(),  // When a node next sends a partner's offer or handover.
   arrived: Tally = Map(),
   lost: Tally = Map(),
-}
-
-fn covers(outages: [Outage], node: Node, time: Int) -> Bool {
-  outages.any(outage => outage.node == node and 0 <= time - outage.at_ms < outage.for_ms)
 }
 
 fn Traffic.is_cut(self, from: Node, to: Node, time: Int) -> Bool {
