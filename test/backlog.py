@@ -33,4 +33,19 @@ def check(name, replies, **fields):
     assert seconds <= 8 * plain, f"{name}: {seconds:.2f} s, against {plain:.2f} s for a plain run"
 
 
+def crashes(node):
+    return [{"node": node, "at_ms": 2_000 * i, "for_ms": 10} for i in range(10_000)]
+
+
+def losses(message):
+    return [{"message": message, "partner": "ann", "count": 20_000}]
+
+
+# These are all the steps that can be repeated while the backlog stays long.
+check("retries", [{"refuse": 100}] + HEALTHY * 3)
+check("crashes of a worker", HEALTHY, crashes=crashes("fast-1"))
+check("crashes of the outbox", HEALTHY, crashes=crashes("outbox"), losses=losses("events"))
+check("repeated offers", HEALTHY, losses=losses("stored"))
+check("lost handovers", [{"accept": 600}], losses=losses("handover"))
+check("repeated handovers", [{"accept": 600}], losses=losses("receipt"))
 check("moves", FLAPPING)
