@@ -1,5 +1,6 @@
 // All that's known about sending to one partner. A worker keeps it on disk, and a move carries it
 // whole.
+import ./backlogs { Backlog }
 import ./lanes { Outcome, Standing }
 import ./policy { Millis, Policy, Time }
 
@@ -7,7 +8,7 @@ import ./policy { Millis, Policy, Time }
 pub data Event { number: Size, invoice: Text }
 
 pub type Account {
-  pub readonly backlog: Deque<Event> = Deque(),
+  pub readonly backlog: Backlog = Backlog.new(),
   pub readonly delivered: Size = 0,  // How many events the partner has accepted.
   pub readonly attempts: Size = 0,   // Calls made so far with the first event of the backlog.
 
@@ -23,7 +24,7 @@ pub type Account {
   pub readonly standing: Standing = Standing.new(),
 }
   // The backlog goes on from the last delivered event, in order and with no gaps.
-  claim every i in 0..@backlog.size { @backlog[i].number == @delivered + 1 + i }
+  claim every i in 0..@backlog.size { @backlog.events[i].number == @delivered + 1 + i }
   claim if @is_in_call { @backlog.size > 0 }
   claim @used_share >= 0
   claim every method except [begin_call] { @used_share <= old @used_share }
@@ -40,16 +41,16 @@ pub fn Account.stored(self) -> Int { @delivered + @backlog.size }
 // Adds the event if it's the next in order. Any other is a duplicate, or will be offered again.
 pub fn Account.store(edit self, event: Event, now: Time) {
   claim @stored() == old @stored() + if event.number == old @stored() + 1 { 1 } else { 0 }
-  claim every i in 0..old @backlog.size { @backlog[i] == (old @backlog)[i] }
-  claim every i in old @backlog.size..@backlog.size { @backlog[i] == event }
+  claim every i in 0..old @backlog.size { @backlog.events[i] == (old @backlog).events[i] }
+  claim every i in old @backlog.size..@backlog.size { @backlog.events[i] == event }
   claim identical(self, Account { ..old self, backlog: @backlog, ready_at: @ready_at })
 
   // A wait begins when there's first something to send, and no other offer restarts it.
   claim @ready_at == if old @backlog.size == 0 and @backlog.size > 0 { now } else { old @ready_at }
 
   if event.number != @stored() + 1 { return }
-  if @backlog.is_empty() { @ready_at = now }
-  @backlog.push_back(event)
+  if @backlog.size == 0 { @ready_at = now }
+  @backlog.push(event)
 }
 
 // Whether there's an event to send, now or when its retry is due.
@@ -81,7 +82,7 @@ pub fn Account.begin_call(edit self, timeout_ms: Millis) -> Event {
   proved require @used_share <= timeout_ms
 
   // So until an event is accepted, every call repeats its number.
-  claim result.number == @delivered + 1 and result == @backlog[0]
+  claim result.number == @delivered + 1 and result == @backlog.events[0]
   claim identical(self, Account {
     ..old self,
     attempts: old @attempts + 1,
@@ -92,7 +93,7 @@ pub fn Account.begin_call(edit self, timeout_ms: Millis) -> Event {
   @attempts += 1
   @used_share += timeout_ms
   @is_in_call = true
-  @backlog[0]
+  @backlog.first()
 }
 
 pub fn Account.end_call(
@@ -111,7 +112,7 @@ pub fn Account.end_call(
   claim if outcome == :accepted {
     @delivered == old @delivered + 1
       and @attempts == 0
-      and every i in 0..@backlog.size { @backlog[i] == (old @backlog)[i + 1] }
+      and every i in 0..@backlog.size { @backlog.events[i] == (old @backlog).events[i + 1] }
   } else {
     identical(@backlog, old @backlog) and @attempts == old @attempts
   }
@@ -123,7 +124,7 @@ pub fn Account.end_call(
   @standing.record(outcome, took_ms, policy, now)
   @is_in_call = false
   if outcome == :accepted {
-    @backlog.pop_front()
+    @backlog.remove_first()
     @delivered += 1
     @attempts = 0
     @ready_at = now

@@ -7,7 +7,12 @@ fn offered(numbers: [Size]) -> Account {
 }
 
 test "duplicates and events out of order aren't stored" {
-  expect offered([2, 1, 1, 3, 2, 3, 2]).backlog.map(event => event.number) == [1, 2, 3]
+  var backlog = offered([2, 1, 1, 3, 2, 3, 2]).backlog
+  expect backlog.size == 3
+  for number in 1..=3 {
+    expect backlog.first().number == number
+    backlog.remove_first()
+  }
 }
 
 test "an event is repeated until it's accepted, with longer and longer waits" {

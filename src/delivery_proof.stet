@@ -52,7 +52,7 @@ pub type Route {
     and feed.released() <= stored(account) <= @published.size
     and (every i in 0..@accepted.size { @accepted[i] == @published[i] })
     and (every i in 0..account.backlog.size {
-      account.backlog[i] == @published[account.delivered + i]
+      account.backlog.events[i] == @published[account.delivered + i]
     })
     and every i in 0..feed.unstored.size { feed.unstored[i] == @published[feed.released() + i] }
   claim current(@near, @far, @partner) is some(account) and every i in 0..@effects.size {
@@ -172,7 +172,7 @@ pub fn Route.deliver(edit self, which: Size, now: Time) {
 
   // The last event that's stored was published, so no more are stored than were published.
   prove if @near.custodies[@partner].place is :held(account) and account.backlog.size > 0 {
-    account.backlog[account.backlog.size - 1].number <= @published.size
+    account.backlog.events[account.backlog.size - 1].number <= @published.size
   }
 }
 

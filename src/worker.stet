@@ -28,7 +28,7 @@ pub type Worker {
       and @custodies.get(partner) is some(custody)
       and custody.place is :held(account)
       and account.is_in_call
-      and account.backlog.get(0) == call.event
+      and account.backlog.events.get(0) == call.event
       and account.standing.lane == call.lane
   }
   claim every _, call in @calls { (@id.pool == :fast) == (call.lane == :fast) }

@@ -126,7 +126,9 @@ pub spec fn has_events_of(before: Account, after: Account, delivered: Int) -> Bo
   delivered >= 0
     and after.delivered == before.delivered + delivered
     and after.backlog.size == before.backlog.size - delivered
-    and every i in 0..after.backlog.size { after.backlog[i] == before.backlog[i + delivered] }
+    and every i in 0..after.backlog.size {
+      after.backlog.events[i] == before.backlog.events[i + delivered]
+    }
 }
 
 // Whether no backlog has changed, except that `accepter`'s has lost its first event.
@@ -146,9 +148,9 @@ pub spec fn has_stored_from(before: Account, after: Account, offered: [Event]) -
     and after.backlog.size >= before.backlog.size
     and every i in 0..after.backlog.size {
       if i < before.backlog.size {
-        after.backlog[i] == before.backlog[i]
+        after.backlog.events[i] == before.backlog.events[i]
       } else {
-        offered.has(after.backlog[i])
+        offered.has(after.backlog.events[i])
       }
     }
 }
