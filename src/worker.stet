@@ -71,6 +71,9 @@ pub fn Worker.receive(edit self, envelope: Envelope, now: Time, edit effects: Li
     and @custodies.get(envelope.partner) is some(after)
     and has_received(before, after, envelope.message)
 
+  // No message puts off a resend or ends a call.
+  claim identical(self, Worker { ..old self, custodies: @custodies })
+
   // It makes no call, and sends nothing but an answer. Every handover gets one.
   claim every i in old effects.size..effects.size {
     match effects[i] {

@@ -113,8 +113,9 @@ pub spec fn Worker.is_answer(self, answer: Envelope, asked: Envelope) -> Bool {
     and answer.to == asked.from
     and answer.partner == asked.partner
     and match answer.message {
-      :stored(count) =>
-        custody.place is :held(account) and count == account.delivered + account.backlog.size
+      :stored(count) => asked.message is :events(_)
+        and custody.place is :held(account)
+        and count == account.delivered + account.backlog.size
       :receipt(move) =>
         asked.message is :handover(handover) and move == handover.move and move <= custody.last_move
       else => false
