@@ -106,6 +106,7 @@ pub fn Account.end_call(
 ) {
   require @is_in_call, 0 <= took_ms <= timeout_ms
   claim not @is_in_call
+  claim has_counted(old self, self, outcome, took_ms, timeout_ms, policy)
 
   // An event leaves the backlog only when the partner has accepted it.
   claim @stored() == old @stored()
@@ -133,10 +134,28 @@ pub fn Account.end_call(
   }
 }
 
+// Whether a call has been counted once, toward the partner's run, its retries and its share.
+pub spec fn has_counted(
+  before: Account,
+  after: Account,
+  outcome: Outcome,
+  took_ms: Int,
+  timeout_ms: Int,
+  policy: Policy,
+) -> Bool {
+  was_timely = outcome == :accepted and took_ms <= policy.timely_ms
+  after.standing.history == before.standing.history + [was_timely]
+    and after.attempts == (if outcome == :accepted { 0 } else { before.attempts })
+    and after.used_share == max(before.used_share - timeout_ms + took_ms, 0)
+}
+
 // Closes the call, if any, that a crash cut off. Its event will be sent again.
 pub fn Account.recover(edit self) {
   claim @standing.lane == old @standing.lane
   claim identical(self, Account { ..old self, is_in_call: false, standing: @standing })
+
+  // A reply that nobody heard breaks a run of timely ones.
+  claim if old @is_in_call { @standing.history == old @standing.history + [false] }
 
   if @is_in_call { @standing.record_unheard() }
   @is_in_call = false

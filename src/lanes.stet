@@ -69,6 +69,11 @@ pub fn Standing.record(edit self, outcome: Outcome, took_ms: Int, policy: Policy
     @lane == if not was_timely and old @strikes + 1 >= policy.strikes { :slow } else { :fast }
   }
 
+  // Each bad call in the fast lane is a strike, and only a full run takes any away.
+  claim if old @lane == :fast and not ends_in_timely_run(@history, policy.timely_run) {
+    @strikes == old @strikes + if was_timely { 0 } else { 1 }
+  }
+
   timely = is_timely(outcome, took_ms, policy)
   @history = proof_only(@history + [timely])
   if @lane == :slow { return }

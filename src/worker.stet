@@ -464,6 +464,19 @@ fn Worker.finish(edit self, call: Call, outcome: Outcome, now: Time, edit effect
 // Frees the call's sender. If the partner now belongs in the other pool, it's given up in the same
 // step, so that a crash can't leave it here.
 fn Worker.end_call(edit self, partner: PartnerId, outcome: Outcome, now: Time) -> Lane {
+  // The call is timed from its start, and counts the same whether the partner stays or is moved.
+  claim (old @calls).get(partner) is some(open)
+    and (old @custodies)[partner].saved() is some(before)
+    and @custodies[partner].saved() is some(after)
+    and accounts.has_counted(
+      before,
+      after,
+      outcome,
+      min(now - open.started, open.timeout_ms),
+      open.timeout_ms,
+      @policy,
+    )
+
   call = @calls.swap_remove(partner) else panic("the call is open")
   edit custody = enrolled(edit @custodies, partner)
   edit account = custody.account() else panic("a partner in a call is held")
