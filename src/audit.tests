@@ -1,8 +1,9 @@
 // Checks the rules of NOTES.md on whole runs of random scenarios. The auditor reads only the
 // scenario, the journal and the messages that reach each node. It works out every lane, attempt,
 // share and wait for itself, and from those what the report has to say.
+import random
 import ./accounts { Event }
-import ./drawn { Delays, covers, random_scenario, rounded, with_delays }
+import ./drawn { Delays, covers, random_scenario, rounded, shrunk, with_delays }
 import ./lanes { Lane, Outcome }
 import ./network { Outage }
 import ./policy { Policy }
@@ -462,6 +463,11 @@ test "every rule holds in a random scenario" (seed: Int) {
 test "every rule holds when many things happen in the same millisecond" (seed: Int) {
   delay_ms = each(0, 100)
   _ = audit(rounded(random_scenario(seed), delay_ms))
+}
+
+test "every rule holds with the shortest times that the settings allow" (seed: Int) {
+  var rng = random.new(seed)
+  _ = audit(shrunk(random_scenario(seed), edit rng))
 }
 
 test "every rule holds in a run that's stopped early" (seed: Int, delays: Delays, step: u16) {

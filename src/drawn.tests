@@ -148,6 +148,52 @@ fn rounded_down(reply: Reply) -> Reply {
   }
 }
 
+// Puts each setting at or near its least value, and packs the rest into a hundredth of the time.
+pub fn shrunk(take scenario: Scenario, edit rng: random.Rng) -> Scenario {
+  fast_timeout_ms = rng.between(1, 3)
+  scenario.policy = Policy {
+    ..scenario.policy,
+    fast_timeout_ms,
+    slow_timeout_ms: rng.between(fast_timeout_ms, 6),
+    timely_ms: rng.between(0, fast_timeout_ms),
+    cooldown_ms: 1,
+    max_cooldown_ms: rng.between(1, 5),
+    retry_ms: 1,
+    max_retry_ms: rng.between(1, 5),
+    resend_ms: rng.between(1, 3),
+  }
+
+  scenario.network = Conditions { ..scenario.network, min_delay_ms: 0, max_delay_ms: rng.below(3) }
+  for edit events in scenario.events {
+    events = Events { ..events, at_ms: events.at_ms / 100, every_ms: events.every_ms / 100 }
+  }
+
+  for edit loss in scenario.losses { loss.at_ms /= 100 }
+  for edit crash in scenario.crashes { shrink(edit crash) }
+  for edit partition in scenario.network.partitions { shrink(edit partition) }
+  for edit partner in scenario.partners {
+    partner.script = List.filled_by(partner.script.size, i => Phase {
+      from_ms: partner.script[i].from_ms / 100 + i,
+      replies: partner.script[i].replies.map(reply => shrunk_reply(reply)),
+    })
+  }
+
+  scenario
+}
+
+fn shrink(edit outage: Outage) {
+  outage.at_ms /= 100
+  outage.for_ms = outage.for_ms.ceil_div(100)
+}
+
+fn shrunk_reply(reply: Reply) -> Reply {
+  match reply {
+    :accept(ms) => :accept(ms / 100)
+    :refuse(ms) => :refuse(ms / 100)
+    :stall => :stall
+  }
+}
+
 // One worker has more partners than senders. Every reply is timely, though it may take the whole
 // timeout. There are no events yet.
 pub fn healthy_scenario(edit rng: random.Rng) -> Scenario {
