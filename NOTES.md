@@ -1,7 +1,20 @@
 # Notes
 
 ## Open questions
-None.
+1. Is one timeout the right limit for a partner's lead? A steady partner can still sit out that much
+   of each rival's sending time when a rush begins. A lower limit would shorten that wait, but take
+   time from partners with short calls.
+2. Should a call that a crash cuts off use its whole timeout of share? Today it does, so among 100
+   busy partners, a crash of 1 ms holds a healthy one up for 98 s, where it usually waits 2.5 s. It
+   could use only the time until the restart, if that's less.
+3. Should partners that are due a trial queue for one? Today the trial sender goes to whoever is
+   next called while it's free. Beside 40 stalled partners on 16 slow senders, a recovered one gave
+   4,847 timely replies in the slow lane before its trial.
+4. Should a run end at its last delivery? Today an unanswered offer or handover, or a node that's
+   down, keeps it going, so the report can say "After 3600.000s" of work that took milliseconds.
+5. How large can a scenario be? None is refused for its size, so one with enough events or lost
+   messages runs out of memory, and tens of thousands of partners are slow (see README.md). The
+   choices are a limit, or a journal that isn't kept and workers that index their partners.
 
 ## Rules that must always hold
 1. A slow partner never takes a sender that's reserved for healthy ones.
@@ -49,10 +62,16 @@ None.
   that's already on trial waits for one.
 - A return clears the strikes, and the next cooldown is the shortest again.
 - A reply at the very limit is in time, for both `timely_ms` and a timeout.
+- A crash comes before anything else in its millisecond, so it cuts off a call that would end then.
+  A node's crashes that overlap or touch count as one.
 - Events that are due together are numbered in the order listed. They're recorded even while the
   outbox is down, and those after `until_ms` are left out of the report.
 - A run ends at its last step, or at `until_ms` if work is left. That includes an unanswered offer
   or handover, and a node that's still down.
+- The median, 95% and longest delays are of delivered events alone.
+- Each offer is two messages, to the fast worker and then the slow one, whichever holds the partner.
+  Each counts toward a scripted loss of `events`, and as a lost message.
+- Scripted losses that overlap take the same messages, so their counts don't add up.
 - A partition cuts a node off from the other nodes, but it can still call partners.
 - A message that's lost as it's sent counts once. After that, each copy counts as lost when it's
   due, if its receiver is then down or either node is in a partition.
