@@ -231,15 +231,46 @@ test "waiting for a trial sender doesn't restart a wait" {
 test "a crash doesn't restart a wait" {
   crashes = [Outage { node: fast_1, at_ms: 395, for_ms: 105 }]
   expect turns(Scenario { ..contest([("a", 0), ("c", 10), ("b", 390)]), crashes })
-    == "a 1, c 500, b 900, a 1300"
+    == "a 1, a 500, c 900, b 1300"
 }
 
 test "a partner whose call was cut off has been ready since before that call" {
-  // a's first call uses the whole timeout, as b's does when it's cut off.
+  // a's first call uses the whole timeout, as b's does when it's cut off for the second time.
   partners = [always_replies("a", :accept(2_000)), steady("b")]
-  crashes = [Outage { node: fast_1, at_ms: 3_200, for_ms: 100 }]
+  crashes = [
+    Outage { node: fast_1, at_ms: 3_050, for_ms: 10 },
+    Outage { node: fast_1, at_ms: 3_200, for_ms: 100 },
+  ]
   expect turns(Scenario { ..contest([("a", 0), ("b", 3_000), ("a", 3_100)], partners), crashes })
-    == "a 1, b 3001, b 3300, a 3700"
+    == "a 1, b 3001, b 3060, b 3300, a 3700"
+}
+
+test "a call that's cut off doesn't cost a partner its turn, however long the worker is down" {
+  (for_ms, expected) = each((1, [1, 11, 2_511, 5_011]), (5_000, [1, 5_010, 7_510, 10_010]))
+  partners = List.filled_by(100, i => always_replies("h{i}", :accept(50)))
+  scenario = Scenario {
+    ..contest([], partners),
+    events: partners.map(partner => Events { partner: partner.name, invoice: "", count: 100 }),
+    policy: Policy { fast_workers: 1 },
+    crashes: [Outage { node: fast_1, at_ms: 10, for_ms }],
+  }
+
+  starts = run(scenario).calls().filter(call => call.partner == 0).map(call => call.started)
+  expect starts[..4] == expected
+}
+
+test "a second call in a row that's cut off uses its whole timeout" {
+  partners = [always_replies("a", :stall), always_replies("b", :accept(50))]
+  crashes = [100, 200].map(at_ms => Outage { node: fast_1, at_ms, for_ms: 10 })
+  expect turns(Scenario { ..contest([("a", 0), ("b", 0)], partners), crashes })
+    .starts_with("a 1, a 110, b 210, a 260, ")
+}
+
+test "a call that's cut off is free again once another has ended" {
+  partners = [always_replies("a", :accept(50)), always_replies("b", :accept(50))]
+  scenario = contest([("a", 0), ("a", 0), ("b", 0), ("b", 0)], partners)
+  crashes = [10, 130].map(at_ms => Outage { node: fast_1, at_ms, for_ms: 10 })
+  expect turns(Scenario { ..scenario, crashes }) == "a 1, a 20, b 70, a 120, a 140, b 190"
 }
 
 test "a stream of newcomers doesn't pass over a partner that's waiting" {
