@@ -21,6 +21,7 @@ pub type Account {
   // due. No call starts before this. It means nothing while the backlog is empty.
   pub readonly ready_at: Time = 0,
   pub readonly is_in_call: Bool = false,
+  pub readonly was_cut_off: Bool = false,  // Whether a crash cut off the last call that's over.
   pub readonly standing: Standing = Standing.new(),
 }
   // The backlog goes on from the last delivered event, in order and with no gaps.
@@ -28,9 +29,10 @@ pub type Account {
   claim if @is_in_call { @backlog.size > 0 }
   claim @used_share >= 0
   claim every method except [begin_call] { @used_share <= old @used_share }
+  claim every method except [end_call, recover] { @was_cut_off == old @was_cut_off }
 
 pub fn Account.new() -> Account {
-  claim result.standing.lane == :fast and not result.is_in_call
+  claim result.standing.lane == :fast and not result.is_in_call and not result.was_cut_off
 
   Account {}
 }
@@ -105,7 +107,7 @@ pub fn Account.end_call(
   now: Time,
 ) {
   require @is_in_call, 0 <= took_ms <= timeout_ms
-  claim not @is_in_call
+  claim not @is_in_call and not @was_cut_off
   claim has_counted(old self, self, outcome, took_ms, timeout_ms, policy)
 
   // An event leaves the backlog only when the partner has accepted it.
@@ -124,6 +126,7 @@ pub fn Account.end_call(
   @forgive(timeout_ms - took_ms)
   @standing.record(outcome, took_ms, policy, now)
   @is_in_call = false
+  @was_cut_off = false
   if outcome == :accepted {
     @backlog.remove_first()
     @delivered += 1
@@ -150,13 +153,44 @@ pub spec fn has_counted(
 }
 
 // Closes the call, if any, that a crash cut off. Its event will be sent again.
-pub fn Account.recover(edit self) {
-  claim @standing.lane == old @standing.lane
-  claim identical(self, Account { ..old self, is_in_call: false, standing: @standing })
+pub fn Account.recover(edit self, timeout_ms: Millis) {
+  claim has_recovered(old self, self, timeout_ms)
 
-  // A reply that nobody heard breaks a run of timely ones.
-  claim if old @is_in_call { @standing.history == old @standing.history + [false] }
-
-  if @is_in_call { @standing.record_unheard() }
+  if not @is_in_call { return }
+  @standing.record_unheard()
   @is_in_call = false
+  @was_cut_off = true
+}
+
+// What a crash does to an account. It changes nothing unless a call was open.
+pub spec fn has_recovered(before: Account, after: Account, timeout_ms: Int) -> Bool {
+  if not before.is_in_call { return identical(after, before) }
+  used_ms = if before.was_cut_off { timeout_ms } else { 0 }
+  after.used_share == max(before.used_share - timeout_ms + used_ms, 0)
+    and after.was_cut_off
+    and not after.is_in_call
+    and identical(after.backlog, before.backlog)
+    and after.delivered == before.delivered
+    and after.attempts == before.attempts
+    and after.ready_at == before.ready_at
+    and after.standing.lane == before.standing.lane
+    and after.standing.strikes == before.standing.strikes
+    and after.standing.history == before.standing.history + [false]
+}
+
+// Follows a call from its start to a crash, for the claims' sake. The program doesn't run this.
+pub fn share_after_cut_off(account: Account, timeout_ms: Millis, caught_up_ms: Int) -> Int {
+  require account.used_share <= timeout_ms
+
+  // The partner is left as if it hadn't been called, unless its call before was cut off too.
+  claim if not account.was_cut_off { result == max(account.used_share - caught_up_ms, 0) }
+  claim if account.was_cut_off {
+    result == max(account.used_share + timeout_ms - caught_up_ms, 0)
+  }
+
+  var called = copy account
+  _ = called.begin_call(timeout_ms)
+  called.forgive(caught_up_ms)
+  called.recover(timeout_ms)
+  called.used_share
 }

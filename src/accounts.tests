@@ -45,7 +45,7 @@ test "a call uses the time that it took, less what was forgiven meanwhile" {
 test "a crash erases neither the attempt nor the time that it may have used" {
   var account = offered([1])
   _ = account.begin_call(1_000)
-  account.recover()
+  account.recover(1_000)
   expect account.used_share == 1_000
   expect account.begin_call(1_000).number == 1 and account.attempts == 2
 }

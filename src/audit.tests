@@ -450,6 +450,13 @@ fn Auditor.check_crash(edit self, node: Node) {
     if partner.keeper is none { @seen.add("crash in a move") }
     if partner.keeper == node and partner.call is not none {
       @seen.add("crash in a {partner.lane.name} call")
+      earlier = partner.report.events.flat_map(event => event.notifications)
+      if earlier.last()?.ending == :cut_off {
+        @seen.add("two {partner.lane.pool.name} calls cut off in a row")
+      } else {
+        partner.tag = partner.start_tag
+      }
+
       partner.close_call(:cut_off, @now)
       partner.replies.add("x")
     }
@@ -504,6 +511,8 @@ test "the random scenarios reach the cases that matter, whatever the least delay
     "return",
     "sender that a trial can't use",
     "slow tie",
+    "two fast calls cut off in a row",
+    "two slow calls cut off in a row",
     "wait for a trial sender",
   ]
 }

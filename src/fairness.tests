@@ -2,8 +2,12 @@
 // know nothing of how shares are counted, so they can't repeat a mistake in that rule.
 import random
 import ./drawn { healthy_scenario, quiet_then_rush }
+import ./network { Outage }
+import ./policy { Policy, Pool }
+import ./protocol { Node, WorkerId }
 import ./report { Report }
-import ./scenario { Events }
+import ./scenario { Events, Scenario }
+import ./scripts { Phase }
 import ./simulation
 
 test "a healthy partner's wait has a limit, however long it has been sending" (seed: Int) {
@@ -30,4 +34,74 @@ test "partners that are always busy stay within one call of each other" (seed: I
   report = Report(scenario, simulation.run(scenario))
   times = report.partners.map(partner => partner.fast_sending_ms).sorted()
   expect times[0] > 0 and times[times.size - 1] - times[0] <= scenario.policy.fast_timeout_ms
+}
+
+const rush_ms = 10_000
+
+// Healthy partners with backlogs from `rush_ms`, on one worker whose timeout is far longer than
+// their calls. Each has refused an earlier call, which has moved it if they're to be slow.
+fn rush_in(pool: Pool, edit rng: random.Rng) -> Scenario {
+  var scenario = healthy_scenario(edit rng)
+  scenario.policy = Policy {
+    ..scenario.policy,
+    fast_timeout_ms: 5_000,
+    slow_senders: scenario.policy.fast_senders,
+    strikes: if pool == :slow { 1 } else { 2 },
+    cooldown_ms: 300_000,
+  }
+
+  for edit partner in scenario.partners {
+    partner.script = [Phase { replies: [:refuse(0)] }, Phase { ..partner.script[0], from_ms: 100 }]
+    scenario.events.append([
+      Events { partner: partner.name, invoice: "" },
+      Events { partner: partner.name, invoice: "", at_ms: rush_ms, count: 200 },
+    ])
+  }
+
+  scenario
+}
+
+// From `rush_ms`, the worker crashes ten times, each after it has been up for 1.5 to 2 seconds.
+fn crashes_in(pool: Pool, edit rng: random.Rng) -> List<Outage> {
+  node: Node = :worker(WorkerId { pool, number: 1 })
+  var crashes = List<Outage>()
+  for _ in 0..10 {
+    at_ms = (crashes.last()?.end() else rush_ms) + rng.between(1_500, 2_000)
+    crashes.push(Outage { node, at_ms, for_ms: [1, 100, 20_000][rng.below(3)] })
+  }
+
+  crashes
+}
+
+test "a healthy partner whose call was cut off is called within a round of the restart" (
+  seed: Int,
+) {
+  pool = each(Pool.all)
+  var rng = random.new(seed)
+  scenario = Scenario { ..rush_in(pool, edit rng), crashes: crashes_in(pool, edit rng) }
+  events = Report(scenario, simulation.run(scenario)).partners.flat_map(partner => partner.events)
+  cut_off = events.filter(event => event.notifications[0].ending == :cut_off)
+  expect not cut_off.is_empty()
+  for event in cut_off {
+    again = event.notifications[1]
+    crash = scenario.crashes.first_where(crash => crash.at_ms > event.notifications[0].at_ms)
+      else panic("a crash cut it off")
+    expect again.lane.pool == pool and again.at_ms - crash.end() <= 100 * scenario.partners.size
+  }
+}
+
+test "stalled partners can't keep the senders of a worker that keeps crashing" (seed: Int) {
+  pool = each(Pool.all)
+  var rng = random.new(seed)
+  var scenario = Scenario { ..rush_in(pool, edit rng), crashes: crashes_in(pool, edit rng) }
+  senders = scenario.policy.senders(pool)
+  for edit partner in scenario.partners[..senders] {
+    partner.script = partner.script + [Phase { from_ms: rush_ms, replies: [:stall] }]
+  }
+
+  // No stalled call lasts until its timeout, but the others are served before the third crash.
+  scenario.until_ms = scenario.crashes[2].at_ms
+  for healthy in Report(scenario, simulation.run(scenario)).partners[senders..] {
+    expect healthy.events.count(event => event.delay_ms is not none) >= 5
+  }
 }

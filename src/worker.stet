@@ -32,6 +32,7 @@ pub type Worker {
       and account.standing.lane == call.lane
   }
   claim every _, call in @calls { (@id.pool == :fast) == (call.lane == :fast) }
+  claim every _, call in @calls { call.timeout_ms == pool_timeout(@id.pool, @policy) }
   claim @calls.size <= if @id.pool == :fast { @policy.fast_senders } else { @policy.slow_senders }
   claim @calls.values().count(call => call.lane == :trial) <= @policy.trial_senders
 
@@ -188,6 +189,9 @@ pub fn Worker.act(edit self, now: Time, edit effects: List<Effect>) {
     invariant @follows(before_calls) and identical(@resend_at, before_calls.resend_at)
     invariant every partner: PartnerId { @is_leaving(partner) == before_calls.is_leaving(partner) }
     invariant @keeps_events(old self, none) and handovers.is_prefix_of(effects)
+    invariant every i in old effects.size..effects.size {
+      if effects[i] is :send(envelope) { @is_handing_over(envelope) }
+    }
 
     call = @start_call(now, edit effects) else return
     effects.push(:call(call))
@@ -226,6 +230,15 @@ pub fn Worker.restart(edit self, now: Time) {
     if @is_leaving(partner) { @resend_at[partner] == now }
   }
 
+  // Each account that it holds is recovered, by the timeout that its calls have.
+  claim every partner, custody in old @custodies {
+    if custody.place is :held(before) {
+      @custodies[partner].place is :held(after)
+        and accounts.has_recovered(before, after, pool_timeout(@id.pool, @policy))
+    }
+  }
+
+  timeout_ms = @policy.timeout_ms(@id.pool)
   @calls.clear()
   @resend_at.clear()
   for partner, edit custody in @custodies {
@@ -239,7 +252,13 @@ pub fn Worker.restart(edit self, now: Time) {
       }
     }
 
-    if edit custody.account() is some(account) { account.recover() }
+    invariant every seen, was in old @custodies {
+      if not _rest.has(seen) and was.place is :held(before) {
+        @custodies[seen].place is :held(after) and accounts.has_recovered(before, after, timeout_ms)
+      }
+    }
+
+    if edit custody.account() is some(account) { account.recover(timeout_ms) }
     if custody.place is :leaving(_) { @resend_at[partner] = now }
   }
 }
@@ -412,6 +431,13 @@ fn Worker.start_call(edit self, now: Time, edit effects: List<Effect>) -> Call? 
       and (old self).account(call.partner) is some(account)
       and call.event.number == account.delivered + 1
       and call.attempt == account.attempts + 1
+  }
+
+  // The partner is charged the call's timeout in advance, and no more.
+  claim if result is some(call) {
+    (old self).account(call.partner) is some(before)
+      and @account(call.partner) is some(after)
+      and 0 <= after.used_share - call.timeout_ms <= before.used_share
   }
 
   // It goes to the next in line, and there's none only if nobody could be called.

@@ -2,6 +2,10 @@
 // does.
 part of worker
 
+spec fn pool_timeout(pool: Pool, policy: Policy) -> Int {
+  if pool == :fast { policy.fast_timeout_ms } else { policy.slow_timeout_ms }
+}
+
 // Whether the partner is ready, and a sender that it may use is free.
 spec fn Worker.could_call(self, partner: PartnerId, now: Time) -> Bool {
   senders = if @id.pool == :fast { @policy.fast_senders } else { @policy.slow_senders }
