@@ -4,15 +4,12 @@
 1. Is one timeout the right limit for a partner's lead? A steady partner can still sit out that much
    of each rival's sending time when a rush begins. A lower limit would shorten that wait, but take
    time from partners with short calls.
-2. Should a call that a crash cuts off use its whole timeout of share? Today it does, so among 100
-   busy partners, a crash of 1 ms holds a healthy one up for 98 s, where it usually waits 2.5 s. It
-   could use only the time until the restart, if that's less.
-3. Should partners that are due a trial queue for one? Today the trial sender goes to whoever is
+2. Should partners that are due a trial queue for one? Today the trial sender goes to whoever is
    next called while it's free. Beside 40 stalled partners on 16 slow senders, a recovered one gave
    4,847 timely replies in the slow lane before its trial.
-4. Should a run end at its last delivery? Today an unanswered offer or handover, or a node that's
+3. Should a run end at its last delivery? Today an unanswered offer or handover, or a node that's
    down, keeps it going, so the report can say "After 3600.000s" of work that took milliseconds.
-5. How large can a scenario be? None is refused for its size, so one with enough events or lost
+4. How large can a scenario be? None is refused for its size, so one with enough events or lost
    messages runs out of memory, and tens of thousands of partners are slow (see README.md). The
    choices are a limit, or a journal that isn't kept and workers that index their partners.
 
@@ -36,6 +33,9 @@
 11. A crash loses a worker's calls and timers, and it comes back with what it saved. Its partners
     wait for it, and no other worker stands in.
 12. No event is given up on. It's retried until the run ends, and the events behind it wait.
+13. A call that a crash cuts off never adds to its partner's used share, in either pool and however
+    long the worker is down, unless the partner's call before it was cut off too. Then it always
+    uses its whole timeout.
 
 ## Other rules
 - Partners are dealt out in turn to each pool's workers, in the order listed, and keep those two
@@ -54,8 +54,8 @@
   `partners` goes first.
 - A worker has all of a millisecond's events before it gives out a sender, even with no network
   delay. A partner that's being moved can't use a sender until its handover has been taken.
-- A call that a crash cuts off is an attempt, and uses its whole timeout of share. It's no strike,
-  but the run of timely replies starts again.
+- A call that a crash cuts off is an attempt. It's no strike, but the run of timely replies starts
+  again. The report's pool time counts it up to the crash.
 - Timely replies from before a trial don't count toward it. Trials are real deliveries, with the
   slow timeout, so a partner with no events stays where it is.
 - A partner that's due a trial goes on with ordinary slow calls until a trial sender is free. One

@@ -76,7 +76,7 @@ pub fn Account.forgive(edit self, ms: Int) {
 }
 
 // Returns the event to send. The attempt and its whole timeout are counted before the call goes
-// out, so that a crash can't erase them. `end_call` gives back the time that wasn't used.
+// out, so that a crash can't erase them. `end_call` or `recover` gives back what wasn't used.
 pub fn Account.begin_call(edit self, timeout_ms: Millis) -> Event {
   require @is_waiting()
 
@@ -152,11 +152,14 @@ pub spec fn has_counted(
     and after.used_share == max(before.used_share - timeout_ms + took_ms, 0)
 }
 
-// Closes the call, if any, that a crash cut off. Its event will be sent again.
+// Closes the call, if any, that a crash cut off. Its event will be sent again. The call uses none
+// of the partner's share, unless the one before was cut off too: a stalled partner could otherwise
+// keep a sender for free on a worker that keeps crashing.
 pub fn Account.recover(edit self, timeout_ms: Millis) {
   claim has_recovered(old self, self, timeout_ms)
 
   if not @is_in_call { return }
+  if not @was_cut_off { @forgive(timeout_ms) }
   @standing.record_unheard()
   @is_in_call = false
   @was_cut_off = true

@@ -42,10 +42,15 @@ test "a call uses the time that it took, less what was forgiven meanwhile" {
   expect account.used_share == 0
 }
 
-test "a crash erases neither the attempt nor the time that it may have used" {
+test "a call that's cut off is an attempt, but uses time only if the one before was cut off too" {
   var account = offered([1])
-  _ = account.begin_call(1_000)
-  account.recover(1_000)
-  expect account.used_share == 1_000
-  expect account.begin_call(1_000).number == 1 and account.attempts == 2
+  for share in [0, 1_000, 1_000] {
+    account.forgive(account.used_share)
+    _ = account.begin_call(1_000)
+    account.recover(1_000)
+    account.recover(1_000)  // A crash with no call open changes nothing.
+    expect account.used_share == share
+  }
+
+  expect account.begin_call(1_000).number == 1 and account.attempts == 4
 }

@@ -487,7 +487,7 @@ test "every rule holds in a run that's stopped early" (seed: Int, delays: Delays
 test "the random scenarios reach the cases that matter, whatever the least delay" {
   delays = each(Delays.all)
   var seen = Set<Text>()
-  for seed in 0..300 {
+  for seed in 0..500 {
     seen.add_all(audit(with_delays(random_scenario(seed), delays)).seen)
   }
 
