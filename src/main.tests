@@ -55,6 +55,42 @@ test "unfinished work is reported" with scenarios {
   })
 }
 
+const accepts = `{"name": "a", "script": [{"replies": [{"accept": 50}]}]}`
+const stalls = `{"name": "b", "script": [{"replies": ["stall"]}]}`
+
+// A scenario with these other fields. There's one fast sender, and a message takes 1 ms.
+fn scene(fields: Str, partners: Str = accepts) -> Text {
+  settings = `"policy": {"fast_workers": 1, "fast_senders": 1}, "network": {"max_delay_ms": 1}`
+  "\{\"partners\": [{partners}], {settings}, {fields}}"
+}
+
+test "finished work is headed by its last delivery, though the run goes on" with scenarios {
+  fault = each(
+    `"crashes": [{"node": "slow-1", "at_ms": 0, "for_ms": 7200000}]`,
+    `"losses": [{"message": "stored", "partner": "a", "count": 100000}]`,
+  )
+  input = scene(`"events": [{"partner": "a", "invoice": ""}], ` + fault)
+  with_tool(() => {
+    expect run_command("", input: input).stdout.starts_with("After 0.051s: 1 of 1 event delivered")
+    expect run_command("--format json", input: input).stdout.starts_with(`{"ended_ms":3600000,`)
+  })
+}
+
+test "work that's partly done is headed by the run's end" with scenarios {
+  events = `"events": [{"partner": "a", "invoice": ""}, {"partner": "b", "invoice": ""}]`
+  with_tool(() => {
+    expect run_command("", input: scene(events, "{accepts}, {stalls}")).stdout
+      .starts_with("After 3600.000s: 1 of 2 events delivered")
+  })
+}
+
+test "a report with no events is headed by the run's end" with scenarios {
+  input = scene(`"events": [{"partner": "a", "invoice": "", "at_ms": 701}], "until_ms": 700`)
+  with_tool(() => {
+    expect run_command("", input: input).stdout.starts_with("After 0.700s: 0 of 0 events delivered")
+  })
+}
+
 test "the JSON report lists every event and notification" with scenarios {
   with_tool(() => {
     report = json.parse(run_command("--format json", input: stuck).stdout)
