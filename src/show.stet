@@ -20,10 +20,35 @@ fn summary(report: Report) -> Text {
   delivered = report.partners.sum(partner => delays(partner).size)
   repeated = report.partners.sum(partner => repeats(partner))
   crashes = report.crashes.with_noun("crash", "crashes")
-  "After {seconds(report.ended_ms)}: {delivered.with_commas()} of {events.with_noun("event")} "
+  "After {seconds(heading_ms(report))}: {delivered.with_commas()} of {events.with_noun("event")} "
     + "delivered, with {repeated.with_noun("repeated notification")}.\n"
     + "Faults: {crashes} and {report.lost_messages.with_noun("lost message")}.\n"
 }
+
+// The time in the report's first line.
+fn heading_ms(report: Report) -> Int {
+  spec is_done = (any partner in report.partners { partner.events.size > 0 })
+    and every partner in report.partners {
+      every event in partner.events { event.delay_ms is not none }
+    }
+
+  // Finished work is headed by the time of a delivery, and none came later.
+  claim if is_done {
+    (any partner in report.partners {
+      any event in partner.events { heard_at(event) == result }
+    })
+      and every partner in report.partners {
+        every event in partner.events { heard_at(event) is some(at) and at <= result }
+      }
+  } else {
+    result == report.ended_ms
+  }
+
+  report.ended_ms
+}
+
+// When a worker heard that the partner accepted the event, if one has.
+spec fn heard_at(event: Delivery) -> Int? { event.published_ms + (try event.delay_ms) }
 
 fn overview(report: Report) -> Text {
   var rows: List<List<Text>> = [

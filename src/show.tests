@@ -9,9 +9,16 @@ pub fn without_spacing(text: Str) -> List<Text> {
 pub fn model_lines(report: Report) -> List<Text> {
   events = report.partners.flat_map(partner => partner.events)
   delivered = events.count(event => event.delay_ms is not none)
+  heard = events.filter_map(event => event.delay_ms.map(ms => event.published_ms + ms)).sorted()
+  after_ms = if delivered > 0 and delivered == events.size {
+    heard[delivered - 1]
+  } else {
+    report.ended_ms
+  }
+
   crashes = if report.crashes == 1 { "1 crash" } else { "{report.crashes} crashes" }
   head: List<Text> = [
-    "After {model_time(report.ended_ms)}: {delivered} of {counted(events.size, "event")} "
+    "After {model_time(after_ms)}: {delivered} of {counted(events.size, "event")} "
       + "delivered, with {counted(model_repeats(events), "repeated notification")}.",
     "Faults: {crashes} and {counted(report.lost_messages, "lost message")}.",
     "Median 95% Longest Fast pool Slow pool",
