@@ -7,9 +7,7 @@
 2. Should partners that are due a trial queue for one? Today the trial sender goes to whoever is
    next called while it's free. Beside 40 stalled partners on 16 slow senders, a recovered one gave
    4,847 timely replies in the slow lane before its trial.
-3. Should a run end at its last delivery? Today an unanswered offer or handover, or a node that's
-   down, keeps it going, so the report can say "After 3600.000s" of work that took milliseconds.
-4. How large can a scenario be? None is refused for its size, so one with enough events or lost
+3. How large can a scenario be? None is refused for its size, so one with enough events or lost
    messages runs out of memory, and tens of thousands of partners are slow (see README.md). The
    choices are a limit, or a journal that isn't kept and workers that index their partners.
 

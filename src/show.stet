@@ -44,7 +44,11 @@ fn heading_ms(report: Report) -> Int {
     result == report.ended_ms
   }
 
-  report.ended_ms
+  if report.partners.any(partner => partner.events.any(event => event.delay_ms is none)) {
+    return report.ended_ms
+  }
+
+  report.partners.flat_map(partner => delivery_times(partner)).max() else report.ended_ms
 }
 
 // When a worker heard that the partner accepted the event, if one has.
@@ -75,6 +79,10 @@ fn overview(report: Report) -> Text {
 
 fn delays(partner: PartnerReport) -> List<Int> {
   partner.events.filter_map(event => event.delay_ms)
+}
+
+fn delivery_times(partner: PartnerReport) -> List<Int> {
+  partner.events.filter_map(event => event.published_ms + (try event.delay_ms))
 }
 
 fn repeats(partner: PartnerReport) -> Int { partner.events.sum(event => event.repeats()) }
