@@ -91,6 +91,15 @@ test "a report with no events is headed by the run's end" with scenarios {
   })
 }
 
+test "a series of any length runs if the run stops early" with scenarios {
+  count = each(1_000_000_000, 9_000_000_000_000_000_000)
+  series = `{"partner": "a", "invoice": "", "every_ms": 1000, "count": ` + "{count}}"
+  with_tool(() => {
+    expect run_command("", input: scene("\"events\": [{series}], \"until_ms\": 2500")).stdout
+      .starts_with("After 2.051s: 3 of 3 events delivered")
+  })
+}
+
 test "the JSON report lists every event and notification" with scenarios {
   with_tool(() => {
     report = json.parse(run_command("--format json", input: stuck).stdout)

@@ -70,3 +70,18 @@ test "a series can't run past the end of time" {
   series = `{"partner": "ann", "invoice": "", "count": 9223372036854775807, "every_ms": 2}`
   expect problem_in(with_fields("\"events\": [{series}]")).contains("the series ends too late")
 }
+
+const too_many = `"events": more than the limit of 5,000,000 events are due`
+
+// The problem with a series at 0 for each of these counts.
+fn problem_with_counts(counts: [Int]) -> Text {
+  series = counts.map(count => `{"partner": "ann", "invoice": "", "count": ` + "{count}}")
+  problem_in(with_fields("\"events\": [{series.join(", ")}]"))
+}
+
+test "a scenario may have 5,000,000 events in all, and no more" {
+  expect problem_with_counts([2_500_000, 2_500_000]) == "none"
+  expect problem_with_counts([2_500_000, 2_500_001]) == too_many
+  expect problem_with_counts([1_000_000_000]) == too_many
+  expect problem_with_counts([9_000_000_000_000_000_000, 9_000_000_000_000_000_000]) == too_many
+}
