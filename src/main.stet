@@ -30,6 +30,8 @@ fn read_scenario(options: Options) -> Scenario {
 }
 
 fn output(input: Scenario, format: Format) -> Text {
+  proved require scenario.due_events(input.events, input.deadline()) <= 5_000_000
+
   run = simulation.run(input)
   match format {
     :text => show.report_text(Report(input, run))

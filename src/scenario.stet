@@ -38,6 +38,8 @@ pub Scenario is Json
 pub data Invalid { message: Text }
 
 pub fn parse(source: [u8]) -> Scenario {
+  claim if succeeds { due_events(result.events, result.deadline()) <= 5_000_000 }
+
   scenario = json.decode_strict<Scenario>(source) catch e { fail Invalid { message: "{e}" } }
   ids = scenario.partner_ids()
   for id, partner in scenario.partners {
@@ -66,6 +68,18 @@ pub fn Scenario.deadline(self) -> Time {
 
   last_times = @events.map(events => events.at_ms + (events.count - 1) * events.every_ms)
   (last_times.max() else 0) + hour_ms
+}
+
+// How many events are due at or before the deadline.
+pub spec fn due_events(all: [Events], deadline: Int) -> Int {
+  all.sum(events => due_from(events.at_ms, events.count, events.every_ms, deadline))
+}
+
+pub spec fn due_from(at_ms: Int, count: Int, every_ms: Int, deadline: Int) -> Int {
+  claim result >= 0
+
+  if count <= 0 or at_ms > deadline { return 0 }
+  1 + due_from(at_ms + every_ms, count - 1, every_ms, deadline)
 }
 
 fn check_partner(ids: Map<Text, PartnerId>, name: Str, path: Str) {

@@ -1,10 +1,12 @@
 // Runs a scenario: hosts the nodes, joins them by the simulated network, and keeps a journal.
+part simulation_terms
+
 import ./accounts { Event }
 import ./network { Network }
 import ./outbox { Outbox }
-import ./policy { Pool, Time }
+import ./policy { Count, Pool, Time }
 import ./protocol { Call, Effect, Envelope, MessageKind, Node, Note, PartnerId, WorkerId }
-import ./scenario { Scenario }
+import ./scenario { Events, Scenario, due_events, due_from }
 import ./scripts { App }
 import ./worker { Worker }
 
@@ -24,7 +26,7 @@ type Action =
   | lose(loss: Size)
   | crash(Node)
   | restart(Node)
-  | publish(series: Size, left: Int)
+  | publish(series: Size, left: Count)
   | arrive(Envelope)
   | reply(WorkerId, Call, is_accepted: Bool)
   | wake(Node)
@@ -64,14 +66,21 @@ type World {
 
 // Runs until nothing is left to do, or to the scenario's deadline.
 pub fn run(scenario: Scenario) -> Run {
+  proved require due_events(scenario.events, scenario.deadline()) <= 5_000_000
+  claim events_in(result.journal) <= 5_000_000
+
   run_watched(scenario, (_, _) => {})
 }
 
 // Calls `watch` just before each action, so that tests can see what the journal leaves out.
 fn run_watched(scenario: Scenario, watch: fn(World, Action)) -> Run {
+  claim events_in(result.journal) <= due_events(scenario.events, scenario.deadline())
+
   var world = World.new(scenario)
   deadline = scenario.deadline()
   while world.agenda.peek() is some(first) and first.at <= deadline {
+    invariant world.events_by(deadline) == due_events(scenario.events, deadline)
+
     next = world.agenda.pop(comes_before) else panic("it was just seen")
     world.now = next.at
     watch(world, next.action)
@@ -83,6 +92,8 @@ fn run_watched(scenario: Scenario, watch: fn(World, Action)) -> Run {
 }
 
 fn World.new(scenario: Scenario) -> World {
+  claim result.events_by(scenario.deadline()) == due_events(scenario.events, scenario.deadline())
+
   policy = scenario.policy
   var world = World {
     scenario,
@@ -117,6 +128,8 @@ fn World.has_work_left(self) -> Bool {
 }
 
 fn World.perform(edit self, action: Action) {
+  claim @adds(old self, old @now, action)
+
   match action {
     :lose(i) => {
       loss = @scenario.losses[i]
@@ -161,7 +174,9 @@ fn World.restart(edit self, node: Node) {
 }
 
 // An event is saved along with its invoice, so this works even while the outbox's sender is down.
-fn World.publish(edit self, series: Size, left: Int) {
+fn World.publish(edit self, series: Size, left: Count) {
+  claim @adds(old self, @now, :publish(series, left))
+
   events = @scenario.events[series]
   partner = @ids[events.partner]
   next_at = @now + events.every_ms
@@ -205,12 +220,20 @@ fn World.act(edit self, node: Node) {
 }
 
 fn World.carry_out(edit self, node: Node, take effects: List<Effect>) {
+  claim @adds_no_events(old self)
+
   for effect in take effects {
+    invariant @adds_no_events(old self)
+
     match take effect {
       :send(envelope) => {
         arrivals = @network.arrivals(envelope, @now)
         if arrivals.is_empty() { @log_loss(node, envelope) }
-        for time in arrivals { @schedule(time, :arrive(envelope)) }
+        for time in arrivals {
+          invariant @adds_no_events(old self)
+
+          @schedule(time, :arrive(envelope))
+        }
       }
       :call(call) => @place_call(node, call)
       :note(partner, note) => @log(node, :noted(partner, note))
@@ -237,6 +260,8 @@ fn World.wake(edit self, node: Node, time: Time) {
 
 // Events that are due together are published in the order of the scenario's list.
 fn World.schedule(edit self, at: Time, take action: Action) {
+  claim @adds(old self, at, old action)
+
   @scheduled_count += 1
   order = if action is :publish(series, _) { series } else { @scheduled_count }
   min_delay_ms = @scenario.network.min_delay_ms
