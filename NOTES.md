@@ -7,9 +7,6 @@
 2. Should partners that are due a trial queue for one? Today the trial sender goes to whoever is
    next called while it's free. Beside 40 stalled partners on 16 slow senders, a recovered one gave
    4,847 timely replies in the slow lane before its trial.
-3. How large can a scenario be? None is refused for its size, so one with enough events or lost
-   messages runs out of memory, and tens of thousands of partners are slow (see README.md). The
-   choices are a limit, or a journal that isn't kept and workers that index their partners.
 
 ## Rules that must always hold
 1. A slow partner never takes a sender that's reserved for healthy ones.
@@ -34,6 +31,7 @@
 13. A call that a crash cuts off never adds to its partner's used share, in either pool and however
     long the worker is down, unless the partner's call before it was cut off too. Then it always
     uses its whole timeout.
+14. No run has more than 5,000,000 events.
 
 ## Other rules
 - Partners are dealt out in turn to each pool's workers, in the order listed, and keep those two
@@ -76,4 +74,6 @@
 - A move's lost handovers are the copies of its own handover that were lost before one arrived. A
   lost repeat of an earlier move's handover counts only as a lost message.
 - All nodes read one clock, and a node's step is saved whole or not at all.
-- A time in a scenario is at most 10^12 ms, so that sums of times can't overflow.
+- A time in a scenario is at most 10^12 ms, so that sums of times can't overflow. That goes for a
+  series' last event only if there's no `until_ms`. With one, a series may be of any length.
+- A `count` that doesn't fit in a signed 64-bit number is refused as out of range.

@@ -6,6 +6,7 @@ import ./protocol { MessageKind, Node, PartnerId }
 import ./scripts { Script }
 
 const hour_ms = 3_600_000
+const max_events = 5_000_000  // In one run, which keeps them all in memory.
 
 pub type Name = Text where not it.is_blank(), "can't be blank"
 
@@ -18,7 +19,15 @@ pub data Events {
   at_ms: Millis = 0,
   count: Count = 1,
   every_ms: Millis = 0,
-} where every_ms == 0 or count - 1 <= (max_millis - at_ms) / every_ms, "the series ends too late"
+}
+
+fn Events.count_due(self, deadline: Time) -> Int {
+  claim result == due_from(@at_ms, @count, @every_ms, deadline)
+
+  if @at_ms > deadline { return 0 }
+  if @every_ms == 0 { return @count }
+  min(@count - 1, (deadline - @at_ms) / @every_ms) + 1
+}
 
 // From `at_ms`, the next `count` messages of one kind about one partner are lost.
 pub data Loss { message: MessageKind, partner: Text, at_ms: Millis = 0, count: Count = 1 }
@@ -53,6 +62,12 @@ pub fn parse(source: [u8]) -> Scenario {
     check_node(scenario.policy, partition.node, "network.partitions[{i}]")
   }
 
+  // With no `until_ms`, the last event sets the deadline, so its time has to be in range.
+  if scenario.until_ms is none {
+    for i, events in scenario.events { check_end(events, "events[{i}]") }
+  }
+
+  check_size(scenario.events, scenario.deadline())
   scenario
 }
 
@@ -76,10 +91,34 @@ pub spec fn due_events(all: [Events], deadline: Int) -> Int {
 }
 
 pub spec fn due_from(at_ms: Int, count: Int, every_ms: Int, deadline: Int) -> Int {
-  claim result >= 0
+  claim 0 <= result <= max(count, 0)
+  claim if result > 0 { at_ms + (result - 1) * every_ms <= deadline }
+  claim if result < count { at_ms + result * every_ms > deadline }
 
   if count <= 0 or at_ms > deadline { return 0 }
   1 + due_from(at_ms + every_ms, count - 1, every_ms, deadline)
+}
+
+fn check_end(events: Events, path: Str) {
+  if events.count_due(max_millis) == events.count { return }
+  also = if events.count > max_events { ", and {over_the_limit()}" } else { "" }
+  fail invalid(path, "the series ends too late{also}")
+}
+
+fn check_size(all: [Events], deadline: Time) {
+  claim fails == (due_events(all, deadline) > 5_000_000)
+
+  var room = max_events
+  for done, events in all {
+    invariant room >= 0 and room == max_events - due_events(all[..done], deadline)
+
+    room -= events.count_due(deadline)
+    if room < 0 { fail invalid("events", over_the_limit()) }
+  }
+}
+
+fn over_the_limit() -> Text {
+  "more than the limit of {max_events.with_commas()} events are due"
 }
 
 fn check_partner(ids: Map<Text, PartnerId>, name: Str, path: Str) {

@@ -85,3 +85,25 @@ test "a scenario may have 5,000,000 events in all, and no more" {
   expect problem_with_counts([1_000_000_000]) == too_many
   expect problem_with_counts([9_000_000_000_000_000_000, 9_000_000_000_000_000_000]) == too_many
 }
+
+fn problem_with_series(fields: Str, others: Str = "") -> Text {
+  problem_in(with_fields(`"events": [{"partner": "ann", "invoice": "", ` + "{fields}}]{others}"))
+}
+
+test "only the events that are due by the deadline count" {
+  endless = `"at_ms": 7, "count": 9223372036854775807, "every_ms": 2`
+  expect problem_with_series(endless, `, "until_ms": 10000006`) == "none"
+  expect problem_with_series(endless, `, "until_ms": 10000007`) == too_many
+
+  burst = `"at_ms": 7, "count": 9223372036854775807`
+  expect problem_with_series(burst, `, "until_ms": 6`) == "none"
+  expect problem_with_series(burst, `, "until_ms": 7`) == too_many
+}
+
+test "the message for a series that ends too late gives the limit if it's over that too" {
+  expect problem_with_series(`"count": 2, "every_ms": 1000000000000`) == "none"
+  expect problem_with_series(`"at_ms": 1, "count": 2, "every_ms": 1000000000000`)
+    == `"events[0]": the series ends too late`
+  expect problem_with_series(`"count": 10000000000, "every_ms": 1000`)
+    == `"events[0]": the series ends too late, and more than the limit of 5,000,000 events are due`
+}

@@ -32,6 +32,28 @@ echo '{}' > in
 expect_exit 1 "$PROGRAM" in
 expect_text err partners
 
+# Writes a scenario with two series of these counts.
+write_series() {
+  cat > in <<END
+{
+  "partners": [{"name": "ann", "script": [{"replies": [{"accept": 50}]}]}],
+  "events": [
+    {"partner": "ann", "invoice": "INV-1", "count": $1},
+    {"partner": "ann", "invoice": "INV-2", "count": $2}
+  ]
+}
+END
+}
+
+write_series 2500000 2500000
+expect_exit 0 "$PROGRAM" in
+expect_text out ' of 5,000,000 events delivered'
+
+write_series 2500000 2500001
+expect_exit 1 "$PROGRAM" in
+expect_text err '"events": more than the limit of 5,000,000'
+[ ! -s out ] || { echo "a refused scenario printed: $(cat out)"; exit 1; }
+
 expect_exit 2 "$PROGRAM" missing
 expect_text err 'no such file or folder'
 
