@@ -1,13 +1,5 @@
 # Notes
 
-## Open questions
-1. Is one timeout the right limit for a partner's lead? A steady partner can still sit out that much
-   of each rival's sending time when a rush begins. A lower limit would shorten that wait, but take
-   time from partners with short calls.
-2. Should partners that are due a trial queue for one? Today the trial sender goes to whoever is
-   next called while it's free. Beside 40 stalled partners on 16 slow senders, a recovered one gave
-   4,847 timely replies in the slow lane before its trial.
-
 ## Rules that must always hold
 1. A slow partner never takes a sender that's reserved for healthy ones.
 2. A partner gets its events in order, and none is lost or skipped. The outbox keeps an event until
@@ -56,6 +48,8 @@
   slow timeout, so a partner with no events stays where it is.
 - A partner that's due a trial goes on with ordinary slow calls until a trial sender is free. One
   that's already on trial waits for one.
+- Partners that are due a trial don't queue for one. A trial begins for whichever of them is next
+  called while a trial sender is free.
 - A return clears the strikes, and the next cooldown is the shortest again.
 - A reply at the very limit is in time, for both `timely_ms` and a timeout.
 - A crash comes before anything else in its millisecond, so it cuts off a call that would end then.
