@@ -229,11 +229,7 @@ fn World.carry_out(edit self, node: Node, take effects: List<Effect>) {
       :send(envelope) => {
         arrivals = @network.arrivals(envelope, @now)
         if arrivals.is_empty() { @log_loss(node, envelope) }
-        for time in arrivals {
-          invariant @adds_no_events(old self)
-
-          @schedule(time, :arrive(envelope))
-        }
+        for time in arrivals { @schedule(time, :arrive(envelope)) }
       }
       :call(call) => @place_call(node, call)
       :note(partner, note) => @log(node, :noted(partner, note))
