@@ -1,5 +1,14 @@
 # Notes
 
+## Open questions
+All are about `takeover_ms`. Each says what the program does today.
+1. Should a run go on until every partner is home? It doesn't. Only a sign of life starts a return,
+   and those aren't work left, so a run can end with a partner at its stand-in.
+2. Does a silent worker's partner that's in the other pool take a turn in the deal? It does. If it
+   enters the pool before that worker's partners return, it goes to the stand-in that it was dealt.
+3. Should a takeover be called off if the worker is heard again before it's carried out? It isn't.
+   So after the outbox itself has been cut off, partners may move though their workers were well.
+
 ## Rules that must always hold
 1. A slow partner never takes a sender that's reserved for healthy ones.
 2. A partner gets its events in order, and none is lost or skipped. The outbox keeps an event until
@@ -17,17 +26,23 @@
    sender at a time, for no longer than the fast timeout.
 10. Trials run in the slow pool. A trial waits for a cooldown, ends at the first bad reply, and may
     use only a set number of a worker's senders.
-11. A crash loses a worker's calls and timers, and it comes back with what it saved. Its partners
-    wait for it, and no other worker stands in.
+11. A crash loses a worker's calls and timers, and it comes back with what it saved, less any
+    partners that it has lost since. Without `takeover_ms`, its partners wait for it.
 12. No event is given up on. It's retried until the run ends, and the events behind it wait.
 13. A call that a crash cuts off never adds to its partner's used share, in either pool and however
     long the worker is down, unless the partner's call before it was cut off too. Then it always
     uses its whole timeout.
 14. No run has more than 5,000,000 events.
+15. A partner never has two calls open. It changes worker only once its call has ended or that
+    call's timeout has passed. A call that a crash cut off counts only once.
+16. A takeover or a return changes nothing about a partner's lane, backlog, retry count, used share,
+    wait, strikes, run, cooldown or trial. No limit on senders or trials grows for it.
+17. A worker only ever stands in for one of its own pool that went silent.
+18. A fault may delay a takeover or a return, but never strands a partner.
 
 ## Other rules
-- Partners are dealt out in turn to each pool's workers, in the order listed, and keep those two
-  workers. Shares are equal, and are fair among one worker's partners, not across a pool.
+- Partners are dealt out in turn to each pool's workers, in the order listed, and those two workers
+  are their homes. Shares are equal, and are fair among one worker's partners, not across a pool.
 - A partner has one call open at a time. It hears a notification when the call starts, even if the
   call then times out, so every attempt after the first counts as a repeat.
 - Used share is how far a partner's sending time is ahead of the least served busy partner's on its
@@ -56,8 +71,8 @@
   A node's crashes that overlap or touch count as one.
 - Events that are due together are numbered in the order listed. They're recorded even while the
   outbox is down, and those after `until_ms` are left out of the report.
-- A run ends at its last step, or at `until_ms` if work is left. That includes an unanswered offer
-  or handover, and a node that's still down.
+- A run ends at its last step, or at `until_ms` if work is left. That includes an unanswered offer,
+  handover or order, and a node that's still down.
 - The median, 95% and longest delays are of delivered events alone.
 - Each offer is two messages, to the fast worker and then the slow one, whichever holds the partner.
   Each counts toward a scripted loss of `events`, and as a lost message.
@@ -71,3 +86,24 @@
 - A time in a scenario is at most 10^12 ms, so that sums of times can't overflow. That goes for a
   series' last event only if there's no `until_ms`. With one, a series may be of any length.
 - A `count` that doesn't fit in a signed 64-bit number is refused as out of range.
+
+## Other rules, with `takeover_ms`
+- Any message from a worker counts as hearing from it, and can end its silence. One that arrives at
+  the very limit is in time. Only a sign of life starts a return.
+- After the outbox restarts, nobody is silent for `takeover_ms`. Its earlier orders still stand. For
+  a worker that was silent before, the wait for a return counts from when it's next heard.
+- Each silent worker's deal starts from the lowest number. Workers that go silent in the same
+  millisecond get none of each other's partners.
+- A worker that's heard again can stand in at once, before its own partners return. If it's dealt
+  one of its own, that partner `went_home`.
+- The outbox sends the new worker an order for each partner, and repeats it every `resend_ms` until
+  it's answered. Orders and their answers count as lost messages, which the trace calls `takeover`.
+  `losses` can't name them.
+- Every worker can reach the shared storage, even in a partition. A return goes through it as a
+  takeover does, so it has no handovers to lose. Workers also read there who serves a partner in
+  the other pool.
+- A partner leaves when the order reaches its new worker, or else when its open call is over. That's
+  the time of its entry in the lane history. The reason goes by where it then arrives, and there's
+  no entry if that's the worker that it left.
+- A partner that's between pools gets no entry when a stand-in takes on its handover.
+- Signs of life have luck of their own, so they don't change the delays or losses of other messages.
