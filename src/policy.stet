@@ -27,12 +27,15 @@ pub data Policy {
   max_cooldown_ms: Period = 300_000,
   retry_ms: Period = 200,  // The wait for a first retry, which each later one doubles.
   max_retry_ms: Period = 30_000,
-  resend_ms: Period = 250,  // How long a node waits for another's answer before it asks again.
+  resend_ms: Period = 250,      // How long a node waits for another's answer before it asks again.
+  takeover_ms: Period? = none,  // How long a worker can go unheard before another stands in.
 }
   where cooldown_ms <= max_cooldown_ms, "cooldown_ms is above max_cooldown_ms",
     retry_ms <= max_retry_ms, "retry_ms is above max_retry_ms",
     timely_ms <= fast_timeout_ms, "timely_ms is above fast_timeout_ms",
-    fast_timeout_ms <= slow_timeout_ms, "fast_timeout_ms is above slow_timeout_ms"
+    fast_timeout_ms <= slow_timeout_ms, "fast_timeout_ms is above slow_timeout_ms",
+    takeover_ms is none or max(fast_workers, slow_workers) <= 1_000,
+    "takeover_ms allows at most 1,000 workers in each pool"
 
 pub fn Policy.workers(self, pool: Pool) -> Count {
   if pool == :fast { @fast_workers } else { @slow_workers }

@@ -62,6 +62,8 @@ pub fn parse(source: [u8]) -> Scenario {
     check_node(scenario.policy, partition.node, "network.partitions[{i}]")
   }
 
+  check_takeover(scenario.policy, scenario.network)
+
   // With no `until_ms`, the last event sets the deadline, so its time has to be in range.
   if scenario.until_ms is none {
     for i, events in scenario.events { check_end(events, "events[{i}]") }
@@ -97,6 +99,18 @@ pub spec fn due_from(at_ms: Int, count: Int, every_ms: Int, deadline: Int) -> In
 
   if count <= 0 or at_ms > deadline { return 0 }
   1 + due_from(at_ms + every_ms, count - 1, every_ms, deadline)
+}
+
+// A worker mustn't go silent for a slow network, or for one lost sign of life.
+fn check_takeover(policy: Policy, conditions: Conditions) {
+  claim fails
+    == (policy.takeover_ms is some(ms) and ms < 2 * policy.resend_ms + 2 * conditions.max_delay_ms)
+
+  least = 2 * (policy.resend_ms + conditions.max_delay_ms)
+  if policy.takeover_ms is some(ms) and ms < least {
+    why = "twice the sum of resend_ms and max_delay_ms"
+    fail invalid("policy.takeover_ms", "must be at least {least}, which is {why}")
+  }
 }
 
 fn check_end(events: Events, path: Str) {

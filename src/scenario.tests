@@ -107,3 +107,23 @@ test "the message for a series that ends too late gives the limit if it's over t
   expect problem_with_series(`"count": 10000000000, "every_ms": 1000`)
     == `"events[0]": the series ends too late, and more than the limit of 5,000,000 events are due`
 }
+
+fn problem_with_takeover(settings: Str) -> Text {
+  problem_with("\"network\": \{\"max_delay_ms\": 1}, \"policy\": \{{settings}}")
+}
+
+test "takeover_ms is at least twice the sum of resend_ms and max_delay_ms" {
+  expect problem_with_takeover(`"takeover_ms": 502`) == "none"
+  expect problem_with_takeover(`"takeover_ms": 501`)
+    == `"policy.takeover_ms": must be at least 502, `
+      + "which is twice the sum of resend_ms and max_delay_ms"
+  expect problem_with_takeover(`"takeover_ms": 0`).starts_with(`"policy.takeover_ms": must be`)
+}
+
+test "takeover_ms allows 1,000 workers in each pool" {
+  workers = each(`"fast_workers"`, `"slow_workers"`)
+  expect problem_with_takeover("{workers}: 1000, \"takeover_ms\": 3000") == "none"
+  expect problem_with_takeover("{workers}: 1001, \"takeover_ms\": 3000")
+    == `"policy": takeover_ms allows at most 1,000 workers in each pool`
+  expect problem_with_takeover("{workers}: 1001") == "none"
+}
