@@ -270,7 +270,7 @@ fn Auditor.check_arrival(edit self, envelope: Envelope) {
     :receipt(move) => if partner.unreceipted.get(envelope.to) == move {
       partner.unreceipted.swap_remove(envelope.to)
     }
-    :handover(_) => {}
+    :handover(_) | :order(_) | :obeyed(_) => {}
   }
 }
 
@@ -322,7 +322,7 @@ fn Auditor.check(edit self, entry: Entry) {
       partner.tag = @clocks.get_or_insert(node, 0) + carried.used_share_ms
     }
     :lost(id, kind, _) => {
-      @seen.add("lost {kind.name}")
+      @seen.add("lost {kind?.name else "takeover"}")
       if replace(edit @is_loss_due, false) { return }
       @lost_messages += 1
       if kind == :handover { @count_lost_handover(id, @partners[id].unreceipted[node]) }

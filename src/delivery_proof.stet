@@ -74,7 +74,7 @@ spec fn is_truthful(message: Message, published: [Event], stored_count: Int) -> 
   match message {
     :events(events) => every event in events.value { published.get(event.number - 1) == event }
     :stored(count) => count <= stored_count
-    :handover(_) | :receipt(_) => true
+    :handover(_) | :receipt(_) | :order(_) | :obeyed(_) => true
   }
 }
 
@@ -106,7 +106,7 @@ spec fn agrees(envelope: Envelope, side: Worker, other: Worker) -> Bool {
       and if handover.move > here.last_move {
         there.place is :leaving(latest) and identical(latest, handover)
       }
-    :events(_) | :stored(_) => true
+    :events(_) | :stored(_) | :order(_) | :obeyed(_) => true
   }
 }
 
@@ -137,7 +137,7 @@ pub fn Route.act(edit self, now: Time) {
     }
   }
 
-  @near.act(now, edit @effects)
+  @near.act(@outbox.roster.postings, now, edit @effects)
 }
 
 pub fn Route.hear_reply(edit self, call: Call, is_accepted: Bool, now: Time) {

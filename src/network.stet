@@ -23,7 +23,7 @@ pub data Conditions {
 pub type Network {
   conditions: Conditions,
   rng: random.Rng,
-  to_lose: Map<(MessageKind, PartnerId), Int> = Map(),
+  to_lose: Map<(MessageKind?, PartnerId), Int> = Map(),
 }
 
 pub fn Network.new(conditions: Conditions) -> Network {

@@ -1,8 +1,11 @@
 // The rules for the marketplace's outbox, which numbers each partner's events and keeps them until
-// a worker has them on disk. Its host drives it as it does a worker, and saves `feeds`.
+// a worker has them on disk. Its host drives it as it does a worker, and saves `feeds`. Its
+// `roster` says which workers serve each partner.
 import ./accounts { Event }
 import ./policy { Policy, Pool, Time }
-import ./protocol { Effect, Envelope, PartnerId }
+import ./postings { Seat }
+import ./protocol { Effect, Envelope, PartnerId, WorkerId }
+import ./roster { Roster }
 
 // A long queue goes in several messages, so that it isn't copied whole for every resend.
 const batch_size = 256
@@ -85,6 +88,7 @@ pub type Outbox {
   pub readonly policy: Policy,
   pub readonly feeds: List<Feed>,
   pub readonly send_at: Map<PartnerId, Time> = Map(),
+  pub readonly roster: Roster,
 }
   // Each partner with unstored events has a time for its next offer, and no other has.
   claim every partner: PartnerId {
@@ -117,7 +121,7 @@ spec fn puts_off_none(
 pub fn Outbox.new(partners: Size, policy: Policy) -> Outbox {
   claim result.feeds.size == partners and every feed in result.feeds { feed.published == 0 }
 
-  Outbox { policy, feeds: List.filled(partners, Feed {}) }
+  Outbox { policy, feeds: List.filled(partners, Feed {}), roster: Roster.new(partners, policy) }
 }
 
 // Records a change to an invoice. This is the only place where an event gets a number.
@@ -138,12 +142,22 @@ pub fn Outbox.publish(edit self, partner: PartnerId, invoice: Str, now: Time) ->
 
 pub fn Outbox.receive(edit self, envelope: Envelope, now: Time) {
   // It lets go of just the events that the worker says it has stored.
-  claim envelope.message is :stored(count)
-    and has_released((old @feeds)[envelope.partner], @feeds[envelope.partner], count)
+  claim if envelope.message is :stored(count) {
+    has_released((old @feeds)[envelope.partner], @feeds[envelope.partner], count)
+  } else {
+    identical(@feeds, old @feeds)
+  }
+
   claim keeps_others(old @feeds, @feeds, envelope.partner)
   claim puts_off_none(old @send_at, @send_at, now)
 
-  :stored(count) = envelope.message else panic("the outbox is only told what's stored")
+  :worker(from) = envelope.from else panic("only workers write to the outbox")
+  @roster.hear(from, now)
+  if envelope.message is :obeyed(order) {
+    return @roster.take_answer(Seat { partner: envelope.partner, pool: from.pool }, order)
+  }
+
+  :stored(count) = envelope.message else panic("the outbox is only sent answers")
   edit feed = @feeds[envelope.partner]
   size_before = feed.unstored.size
   feed.release(count)
@@ -154,6 +168,12 @@ pub fn Outbox.receive(edit self, envelope: Envelope, now: Time) {
     @send_at[envelope.partner] = now
   }
 }
+
+pub fn Outbox.hear_sign_of_life(edit self, from: WorkerId, now: Time) {
+  @roster.hear_sign_of_life(from, now)
+}
+
+pub fn Outbox.check_for_silence(edit self, now: Time) { @roster.check(now) }
 
 // Offers events to both of a partner's workers, and only the one that holds it answers. So the
 // outbox needn't follow moves, and a crash in one pool can't hold up a partner that's in the other.
@@ -167,23 +187,26 @@ pub fn Outbox.act(edit self, now: Time, edit effects: List<Effect>) {
         any i in old effects.size..effects.size {
           effects[i] is :send(envelope)
             and envelope.partner == partner
-            and envelope.to == :worker(protocol.home(partner, pool, @policy))
+            and envelope.to == :worker(@roster.postings.worker(Seat { partner, pool }, @policy))
         }
       }
     }
   }
 
-  // It sends nothing but the oldest unstored events of a partner.
+  // It sends nothing but orders, and the oldest unstored events of a partner.
   claim (old effects).is_prefix_of(effects)
-  claim every i in old effects.size..effects.size { is_offer(effects[i], old @feeds) }
+  claim every i in old effects.size..effects.size {
+    is_offer(effects[i], old @feeds) or effects[i] is :send(Envelope { message: :order(_), .. })
+  }
 
+  @roster.send_orders(now, edit effects)
   for partner, edit send_at in @send_at {
     if send_at > now { continue }
     send_at = now + @policy.resend_ms
 
     batch = @feeds[partner].next_batch()
     for pool in Pool.all {
-      to = protocol.home(partner, pool, @policy)
+      to = @roster.postings.worker(Seat { partner, pool }, @policy)
       effects.push(:send(Envelope {
         from: :outbox,
         to: :worker(to),
@@ -205,14 +228,18 @@ pub spec fn is_offer(effect: Effect, feeds: [Feed]) -> Bool {
 
 pub fn Outbox.next_wake(self) -> Time? {
   claim every _, at in @send_at { result is some(wake) and wake <= at }
+  claim every _, at in @roster.order_at { result is some(wake) and wake <= at }
 
-  @send_at.values().min()
+  var wake = @send_at.values().min()
+  for _, at in @roster.order_at { wake = protocol.earlier(wake, at) }
+  wake
 }
 
 // Starts again after a crash, from what was on disk.
 pub fn Outbox.restart(edit self, now: Time) {
   claim every _, at in @send_at { at == now }
 
+  @roster.restart(now)
   @send_at.clear()
   for partner, feed in @feeds {
     if not feed.unstored.is_empty() { @send_at[partner] = now }

@@ -54,3 +54,41 @@ test "a crash loses no event and reuses no number" {
   expect outbox.publish(0, "INV-2", 10).number == 3
   expect outbox.offers(10) == ["fast 1-3", "slow 1-3"]
 }
+
+fn Outbox.sends(edit self, now: Time) -> List<Text> {
+  var effects = List<Effect>()
+  @act(now, edit effects)
+  effects.map(effect => {
+    :send(envelope) = effect else panic("the outbox only sends messages")
+    if envelope.message is :order(order) {
+      "order {order} to {envelope.to}"
+    } else {
+      "{envelope.to}"
+    }
+  })
+}
+
+test "an order is repeated until it's answered, and offers go to the stand-in" {
+  stand_in = WorkerId { pool: :fast, number: 2 }
+  var outbox = Outbox.new(1, Policy { resend_ms: 100, takeover_ms: 1_000 })
+  outbox.hear_sign_of_life(stand_in, 900)
+  outbox.check_for_silence(1_000)
+  expect outbox.sends(1_000) == ["order 1 to fast-2"] and outbox.next_wake() == 1_100
+
+  _ = outbox.publish(0, "INV-1", 1_100)
+  expect outbox.sends(1_100) == ["order 1 to fast-2", "fast-2", "slow-1"]
+
+  answer = Envelope { from: :worker(stand_in), to: :outbox, partner: 0, message: :obeyed(1) }
+  outbox.receive(answer, 1_110)
+  expect outbox.sends(1_200) == ["fast-2", "slow-1"]
+}
+
+test "any message from a worker puts off its silence" {
+  var outbox = Outbox.new(1, Policy { takeover_ms: 1_000 })
+  outbox.hear_stored(0, 10)
+  outbox.hear_sign_of_life(WorkerId { pool: :fast, number: 2 }, 900)
+  outbox.check_for_silence(1_009)
+  expect outbox.next_wake() is none
+  outbox.check_for_silence(1_010)
+  expect outbox.next_wake() == 1_010
+}

@@ -54,14 +54,18 @@ pub type Message =
   | stored(Int)                  // Its answer: the events up to this number are on disk.
   | handover(Handover)           // From one of a partner's workers to the other.
   | receipt(Size)                // Its answer: this move is on disk.
+  | order(Size)                  // To a worker, which is to serve the partner in its pool.
+  | obeyed(Size)                 // Its answer to the outbox: it has carried out this order.
 
+// The kinds whose loss a scenario can script.
 pub type MessageKind = events | stored | handover | receipt
 
-pub table kind_of(message: Message) -> MessageKind {
-  :events(_)   => :events
-  :stored(_)   => :stored
-  :handover(_) => :handover
-  :receipt(_)  => :receipt
+pub table kind_of(message: Message) -> MessageKind? {
+  :order(_) or :obeyed(_) => none
+  :events(_)              => :events
+  :stored(_)              => :stored
+  :handover(_)            => :handover
+  :receipt(_)             => :receipt
 }
 
 // Every message is about one partner.

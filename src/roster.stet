@@ -5,7 +5,7 @@
 // `check` at `check_at`, after all of that millisecond's messages.
 import ./policy { Policy, Pool, Time }
 import ./postings { Postings, Seat }
-import ./protocol { WorkerId }
+import ./protocol { Effect, Envelope, WorkerId }
 
 pub type Presence =
   | present  // It has never gone silent, or its partners have been sent home since.
@@ -98,6 +98,24 @@ fn Roster.deal(edit self, pool: Pool, now: Time) {
 fn Roster.post(edit self, seat: Seat, worker_number: Int, now: Time) {
   @postings.post(seat, worker_number, @postings.order(seat) + 1)
   @order_at[seat] = now
+}
+
+// Each order is repeated until it's answered, since its worker may have to wait for an open call.
+pub fn Roster.send_orders(edit self, now: Time, edit effects: List<Effect>) {
+  for seat, edit at in @order_at {
+    if at > now { continue }
+    at = now + @policy.resend_ms
+    effects.push(:send(Envelope {
+      from: :outbox,
+      to: :worker(@postings.worker(seat, @policy)),
+      partner: seat.partner,
+      message: :order(@postings.order(seat)),
+    }))
+  }
+}
+
+pub fn Roster.take_answer(edit self, seat: Seat, order: Size) {
+  if order == @postings.order(seat) { @order_at.swap_remove(seat) }
 }
 
 // Starts again after a crash of the outbox, which has heard nothing while it was down.

@@ -14,7 +14,7 @@ pub type Happening =
   | published(PartnerId, Event)
   | called(Call)
   | noted(PartnerId, Note)
-  | lost(PartnerId, MessageKind, move: Size?)  // Logged as it's sent, or where and when it's due.
+  | lost(PartnerId, MessageKind?, move: Size?)  // Logged as it's sent, or where and when it's due.
   | crashed
   | restarted
 
@@ -209,7 +209,7 @@ fn World.act(edit self, node: Node) {
       @outbox.next_wake()
     }
     :worker(id) => {
-      @workers[id].act(@now, edit effects)
+      @workers[id].act(@outbox.roster.postings, @now, edit effects)
       @workers[id].next_wake(@now)
     }
   }

@@ -8,7 +8,7 @@ import ./scenario { Scenario }
 import ./simulation { Entry }
 
 // How many messages of a kind, about a partner, reached a node or were lost there at each time.
-type Tally = Map<(Int, Node, Size, MessageKind), Int>
+type Tally = Map<(Int, Node, Size, MessageKind?), Int>
 
 type Traffic {
   scenario: Scenario,
@@ -99,6 +99,7 @@ fn Traffic.receive(edit self, envelope: Envelope, now: Int) {
     :events(_) => if @keepers[partner] == to { @send(to, from, partner, :stored, now) }
     :handover(_) => @send(to, from, partner, :receipt, now)
     :receipt(move) => if @last_moves[(to, partner)] == move { @due.swap_remove((to, partner)) }
+    :order(_) | :obeyed(_) => panic("these scenarios have no takeover_ms")
     :stored(count) => if count > @confirmed[partner] {
       @confirmed[partner] = count
       @due[(to, partner)] = now

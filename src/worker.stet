@@ -9,6 +9,7 @@ import ./accounts { Account, Event }
 import ./custody { Custody, Handover }
 import ./lanes { Lane, Outcome }
 import ./policy { Policy, Pool, Time }
+import ./postings { Postings, Seat }
 import ./protocol { Call, Carried, Effect, Envelope, Message, Node, PartnerId, WorkerId }
 
 pub type Worker {
@@ -112,7 +113,8 @@ pub fn Worker.receive(edit self, envelope: Envelope, now: Time, edit effects: Li
       effects.push(@send(envelope.from, partner, :receipt(handover.move)))
     }
     :receipt(move) => enrolled(edit @custodies, partner).take_receipt(move)
-    :stored(_) => panic("only the outbox is told what's stored")
+    :stored(_) | :obeyed(_) => panic("only the outbox gets these answers")
+    :order(_) => panic("an order is carried out on the shared storage")
   }
 }
 
@@ -138,7 +140,7 @@ pub fn Worker.hear_reply(
 }
 
 // Does everything that's due: ends the calls that have timed out, sends handovers and starts calls.
-pub fn Worker.act(edit self, now: Time, edit effects: List<Effect>) {
+pub fn Worker.act(edit self, postings: Postings, now: Time, edit effects: List<Effect>) {
   claim (old effects).is_prefix_of(effects)
   claim @follows(old self) and @keeps_events(old self, none)
 
@@ -172,7 +174,7 @@ pub fn Worker.act(edit self, now: Time, edit effects: List<Effect>) {
 
   // It sends nothing else.
   claim every i in old effects.size..effects.size {
-    if effects[i] is :send(envelope) { @is_handing_over(envelope) }
+    if effects[i] is :send(envelope) { @is_handing_over(envelope, postings) }
   }
 
   for call in @calls.values().filter(call => call.deadline() <= now) {
@@ -182,7 +184,7 @@ pub fn Worker.act(edit self, now: Time, edit effects: List<Effect>) {
     @finish(call, :timed_out, now, edit effects)
   }
 
-  @send_handovers(now, edit effects)
+  @send_handovers(postings, now, edit effects)
   spec before_calls = self
   spec handovers = effects
   loop {
@@ -190,7 +192,7 @@ pub fn Worker.act(edit self, now: Time, edit effects: List<Effect>) {
     invariant every partner: PartnerId { @is_leaving(partner) == before_calls.is_leaving(partner) }
     invariant @keeps_events(old self, none) and handovers.is_prefix_of(effects)
     invariant every i in old effects.size..effects.size {
-      if effects[i] is :send(envelope) { @is_handing_over(envelope) }
+      if effects[i] is :send(envelope) { @is_handing_over(envelope, postings) }
     }
 
     call = @start_call(now, edit effects) else return
@@ -267,11 +269,11 @@ fn Worker.send(self, to: Node, partner: PartnerId, take message: Message) -> Eff
   :send(Envelope { from: :worker(@id), to, partner, message })
 }
 
-fn Worker.send_handovers(edit self, now: Time, edit effects: List<Effect>) {
+fn Worker.send_handovers(edit self, postings: Postings, now: Time, edit effects: List<Effect>) {
   claim identical(self, Worker { ..old self, resend_at: @resend_at })
   claim (old effects).is_prefix_of(effects)
   claim every i in old effects.size..effects.size {
-    effects[i] is :send(envelope) and @is_handing_over(envelope)
+    effects[i] is :send(envelope) and @is_handing_over(envelope, postings)
   }
 
   claim every partner, at in old @resend_at {
@@ -305,7 +307,7 @@ fn Worker.send_handovers(edit self, now: Time, edit effects: List<Effect>) {
     }
 
     if @resend_at[partner] > now { continue }
-    other = protocol.home(partner, other_pool, @policy)
+    other = postings.worker(Seat { partner, pool: other_pool }, @policy)
     effects.push(@send(:worker(other), partner, :handover(handover)))
     @resend_at[partner] = now + @policy.resend_ms
   }

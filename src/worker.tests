@@ -74,7 +74,7 @@ test "a retry waits, and the last strike takes the partner off the worker" {
 
 fn Worker.acts(edit self, now: Time) -> List<Effect> {
   var effects = List<Effect>()
-  @act(now, edit effects)
+  @act(Postings.new(), now, edit effects)
   effects
 }
 

@@ -54,17 +54,18 @@ pub spec fn Worker.follows(self, before: Worker) -> Bool {
 }
 
 // Whether this carries the handover that's on disk, to the partner's worker in the other pool.
-pub spec fn Worker.is_handing_over(self, envelope: Envelope) -> Bool {
+pub spec fn Worker.is_handing_over(self, envelope: Envelope, postings: Postings) -> Bool {
   (pool, workers) = if @id.pool == :fast {
     (Pool.slow, @policy.slow_workers)
   } else {
     (Pool.fast, @policy.fast_workers)
   }
 
+  posting = postings.latest.get(Seat { partner: envelope.partner, pool })
   envelope.from == :worker(@id)
     and envelope.to is :worker(to)
     and to.pool == pool
-    and to.number == envelope.partner % workers + 1
+    and to.number == (posting?.worker_number else (envelope.partner % workers + 1))
     and envelope.message is :handover(handover)
     and @custodies.get(envelope.partner) is some(custody)
     and custody.place is :leaving(saved)
