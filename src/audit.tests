@@ -321,6 +321,7 @@ fn Auditor.check(edit self, entry: Entry) {
       partner.last_change().arrival = Arrival { at_ms: @now, worker: node, carried }
       partner.tag = @clocks.get_or_insert(node, 0) + carried.used_share_ms
     }
+    :noted(_, :let_go(_) | :adopted(_) | :adopted_handover(_)) => panic("there's no takeover_ms")
     :lost(id, kind, _) => {
       @seen.add("lost {kind?.name else "takeover"}")
       if replace(edit @is_loss_due, false) { return }

@@ -74,8 +74,18 @@ pub data Envelope { from: Node, to: Node, partner: PartnerId, message: Message }
 // The state of an account as it leaves a worker or reaches one.
 pub data Carried { next_event: Int, backlog: Size, attempts: Size, used_share_ms: Int }
 
+// A partner's change of worker within a pool.
+pub data Transfer { from: WorkerId, to: WorkerId, is_home: Bool, carried: Carried }
+
 // What a worker tells its log about a partner.
-pub type Note = ended(Call, Outcome) | entered(Lane) | gave_up(Carried) | took_over(Carried)
+pub type Note =
+  | ended(Call, Outcome)
+  | entered(Lane)
+  | gave_up(Carried)
+  | took_over(Carried)
+  | let_go(Transfer)  // Only if the new worker had to wait for a call.
+  | adopted(Transfer)
+  | adopted_handover(from: WorkerId)
 
 // What a node asks its host to do.
 pub type Effect = send(Envelope) | call(Call) | note(PartnerId, Note)

@@ -120,7 +120,7 @@ fn PartnerReport.add_note(edit self, note: Note, worker: Node, at_ms: Time) {
       reason = reason_for(@lane(), lane)
       @lanes.push(LaneChange { at_ms, lane, worker, reason })
     }
-    :gave_up(_) => {}
+    :gave_up(_) | :let_go(_) | :adopted(_) | :adopted_handover(_) => {}
     :took_over(carried) => @lanes[@lanes.size - 1].arrival = Arrival { at_ms, worker, carried }
   }
 }

@@ -2,13 +2,13 @@
 part simulation_terms
 
 import ./accounts { Event }
+import ./fleet { Fleet }
 import ./network { Network }
 import ./outbox { Outbox }
-import ./policy { Count, Pool, Time }
+import ./policy { Count, Time }
 import ./protocol { Call, Effect, Envelope, MessageKind, Node, Note, PartnerId, WorkerId }
 import ./scenario { Events, Scenario, due_events, due_from }
 import ./scripts { App }
-import ./worker { Worker }
 
 pub type Happening =
   | published(PartnerId, Event)
@@ -53,7 +53,7 @@ type World {
   scenario: Scenario,
   ids: Map<Text, PartnerId>,
   outbox: Outbox,
-  workers: Map<WorkerId, Worker> = Map(),  // Leaves out any that has no partners.
+  fleet: Fleet,
   apps: List<App>,
   network: Network,
   outages: Map<Node, Int> = Map(),   // How many crashes each node is in, since they may overlap.
@@ -99,15 +99,9 @@ fn World.new(scenario: Scenario) -> World {
     scenario,
     ids: scenario.partner_ids(),
     outbox: Outbox.new(scenario.partners.size, policy),
+    fleet: Fleet.new(scenario.partners.size, policy),
     apps: scenario.partners.map(partner => App.new(partner.script)),
     network: Network.new(scenario.network),
-  }
-
-  for partner in 0..scenario.partners.size {
-    for pool in Pool.all {
-      id = protocol.home(partner, pool, policy)
-      world.workers.get_or_insert(id, Worker.new(id, policy)).enroll(partner)
-    }
   }
 
   for i, events in scenario.events { world.schedule(events.at_ms, :publish(i, events.count)) }
@@ -141,7 +135,7 @@ fn World.perform(edit self, action: Action) {
     :arrive(envelope) => @deliver(envelope)
     :reply(id, call, is_accepted) => if not @is_down(:worker(id)) {
       var effects = List<Effect>()
-      @workers[id].hear_reply(call, is_accepted, @now, edit effects)
+      @fleet.hear_reply(id, call, is_accepted, @now, edit effects)
       @carry_out(:worker(id), effects)
       @wake(:worker(id), @now)
     }
@@ -165,8 +159,10 @@ fn World.restart(edit self, node: Node) {
   match node {
     :outbox => @outbox.restart(@now)
     :worker(id) => {
-      edit worker = @workers.get(id) else return
-      worker.restart(@now)
+      if not @fleet.workers.has(id) { return }
+      var effects = List<Effect>()
+      @fleet.restart(id, @now, edit effects)
+      @carry_out(node, effects)
     }
   }
 
@@ -194,7 +190,9 @@ fn World.deliver(edit self, envelope: Envelope) {
   var effects = List<Effect>()
   match envelope.to {
     :outbox => @outbox.receive(envelope, @now)
-    :worker(id) => @workers[id].receive(envelope, @now, edit effects)
+    :worker(id) => if @fleet.receive(id, envelope, @now, edit effects) is some(loser) {
+      if not @is_down(:worker(loser)) { @wake(:worker(loser), @now) }
+    }
   }
 
   @carry_out(envelope.to, effects)
@@ -209,8 +207,8 @@ fn World.act(edit self, node: Node) {
       @outbox.next_wake()
     }
     :worker(id) => {
-      @workers[id].act(@outbox.roster.postings, @now, edit effects)
-      @workers[id].next_wake(@now)
+      @fleet.act(id, @now, edit effects)
+      @fleet.workers[id].next_wake(@now)
     }
   }
 

@@ -1,6 +1,6 @@
 // Writes a run's journal as text, a line for each entry.
 import printf
-import ./protocol { Note, PartnerId }
+import ./protocol { Node, Note, PartnerId }
 import ./scenario { Scenario }
 import ./show
 import ./simulation { Happening, Run }
@@ -33,5 +33,12 @@ fn describe_note(note: Note) -> Text {
     :entered(lane) => "entered the {lane.name} lane"
     :gave_up(carried) => "handing over {show.carried_words(carried)}"
     :took_over(carried) => "took over {show.carried_words(carried)}"
+    :let_go(change) =>
+      "leaving for {Node.worker(change.to)} with {show.carried_words(change.carried)}"
+    :adopted(change) => {
+      how = if change.is_home { "went home" } else { "stood in" }
+      "{how}, and took over from {Node.worker(change.from)} {show.carried_words(change.carried)}"
+    }
+    :adopted_handover(from) => "took on the handover that {Node.worker(from)} was sending"
   }
 }

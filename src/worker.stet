@@ -1,8 +1,8 @@
 // The rules that each delivery worker follows, in either pool.
 //
 // A worker uses no ports. Its host tells it what has happened, and then calls `act`, which it also
-// does at `next_wake`. The host has to save `custodies` before it carries out any effects. Nothing
-// else survives a crash.
+// does at `next_wake`. The host has to save `custodies` and `calls` before it carries out any
+// effects. Nothing else survives a crash, and a saved call then only says what was cut off.
 part worker_terms
 
 import ./accounts { Account, Event }
@@ -58,6 +58,32 @@ pub fn Worker.enroll(edit self, partner: PartnerId) {
   @custodies[partner] = custody
 }
 
+// Gives up all that's saved about a partner, so that another worker of the pool can adopt it.
+// Returns none while a call may still be open. One that's saved as open after its timeout was cut
+// off by a crash.
+pub fn Worker.release(edit self, partner: PartnerId, now: Time) -> Custody? {
+  if @calls.get(partner) is some(call) and now <= call.deadline() { return none }
+
+  var custody = @custodies.swap_remove(partner) else panic("a worker releases only what it has")
+  @calls.swap_remove(partner)
+  @resend_at.swap_remove(partner)
+  if edit custody.account() is some(account) { account.recover(@policy.timeout_ms(@id.pool)) }
+  custody
+}
+
+// Goes on where another worker left off, even in the middle of a handover.
+pub fn Worker.adopt(edit self, partner: PartnerId, take custody: Custody, now: Time) {
+  require not @custodies.has(partner)
+  require match custody.place {
+    :held(account) => account.standing.lane.pool == @id.pool and not account.is_in_call
+    :leaving(handover) => not handover.account.is_in_call
+    :elsewhere => true
+  }
+
+  if custody.place is :leaving(_) { @resend_at[partner] = now }
+  @custodies[partner] = custody
+}
+
 // Returns none unless this worker holds the partner.
 pub fn Worker.account(self, partner: PartnerId) -> read Account? {
   (try @custodies.get(partner)).account()
@@ -69,14 +95,18 @@ pub fn Worker.receive(edit self, envelope: Envelope, now: Time, edit effects: Li
   }
 
   claim (old effects).is_prefix_of(effects)
-  claim (old @custodies).get(envelope.partner) is some(before)
-    and @custodies.get(envelope.partner) is some(after)
-    and has_received(before, after, envelope.message)
+  claim if (old @custodies).get(envelope.partner) is some(before) {
+    @custodies.get(envelope.partner) is some(after)
+      and has_received(before, after, envelope.message)
+  } else {
+    identical(self, old self) and effects.size == old effects.size
+  }
 
   // No message puts off a resend or ends a call.
   claim identical(self, Worker { ..old self, custodies: @custodies })
 
-  // It makes no call, and sends nothing but an answer. Every handover gets one.
+  // It makes no call, and sends nothing but an answer. Every handover for a partner of its own gets
+  // one.
   claim every i in old effects.size..effects.size {
     match effects[i] {
       :send(answer) => @is_answer(answer, envelope)
@@ -85,13 +115,14 @@ pub fn Worker.receive(edit self, envelope: Envelope, now: Time, edit effects: Li
     }
   }
 
-  claim if envelope.message is :handover(_) {
+  claim if envelope.message is :handover(_) and @custodies.has(envelope.partner) {
     sends_about(envelope.partner, effects, old effects.size)
   }
 
   // A keeper answers every offer, and stores the event that it needs next if that's in it.
   claim if envelope.message is :events(events)
-      and (old @custodies)[envelope.partner].place is :held(was) {
+      and (old @custodies).get(envelope.partner) is some(custody)
+      and custody.place is :held(was) {
     sends_about(envelope.partner, effects, old effects.size)
       and @custodies[envelope.partner].place is :held(account)
       and every event in events.value {
@@ -99,7 +130,10 @@ pub fn Worker.receive(edit self, envelope: Envelope, now: Time, edit effects: Li
       }
   }
 
+  // The partner may have changed worker since this was sent, or have yet to get here.
   partner = envelope.partner
+  if not @custodies.has(partner) { return }
+
   match envelope.message {
     :events(events) => if @store(partner, events, now) is some(count) {
       effects.push(@send(envelope.from, partner, :stored(count)))
@@ -519,14 +553,14 @@ fn Worker.end_call(edit self, partner: PartnerId, outcome: Outcome, now: Time) -
 }
 
 fn enrolled(edit custodies: Map<PartnerId, Custody>, partner: PartnerId) -> edit Custody {
-  custodies.get(partner) else panic("a worker hears only of its own partners")
+  custodies.get(partner) else panic("the partner is this worker's")
 }
 
 fn held(edit custodies: Map<PartnerId, Custody>, partner: PartnerId) -> edit Account {
   enrolled(edit custodies, partner).account() else panic("the partner is held")
 }
 
-fn carried(account: Account) -> Carried {
+pub fn carried(account: Account) -> Carried {
   Carried {
     next_event: account.delivered + 1,
     backlog: account.backlog.size,

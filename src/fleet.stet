@@ -1,0 +1,149 @@
+// All the workers, and the storage that they share, by which a partner changes worker in a pool.
+//
+// A worker that gets an order records it there, and takes the partner's whole custody from the
+// worker that has it. Nothing is left behind, so that one can't serve from an old copy. If a call
+// is open, the order waits. The step that closes the call then puts the custody on a shelf, before
+// another call can start.
+//
+// No rule here asks whether another worker is up. Each method is one step of one worker.
+import ./custody { Custody }
+import ./policy { Policy, Pool, Time }
+import ./postings { Postings, Seat }
+import ./protocol { Call, Effect, Envelope, Message, Node, PartnerId, Transfer, WorkerId }
+import ./worker { Worker }
+
+// A custody that has yet to reach its posted worker. It's with `from` until it's shelved.
+pub data Pending { from: WorkerId, shelved: Custody? = none }
+
+pub type Fleet {
+  pub readonly policy: Policy,
+  pub readonly workers: Map<WorkerId, Worker> = Map(),  // Leaves out any that can't get a partner.
+  pub readonly postings: Postings = Postings.new(),     // The latest orders that have arrived.
+  pub readonly pending: Map<Seat, Pending> = Map(),
+}
+
+pub fn Fleet.new(partners: Size, policy: Policy) -> Fleet {
+  var workers = Map<WorkerId, Worker>()
+  for pool in Pool.all {
+    count = policy.workers(pool)
+    for number in 1..=if policy.takeover_ms is none { min(count, partners) } else { count } {
+      id = WorkerId { pool, number }
+      workers[id] = Worker.new(id, policy)
+    }
+
+    for partner in 0..partners {
+      workers[protocol.home(partner, pool, policy)].enroll(partner)
+    }
+  }
+
+  Fleet { policy, workers }
+}
+
+// Returns any other worker that has lost a partner by this, and so has fewer timers.
+pub fn Fleet.receive(
+  edit self,
+  id: WorkerId,
+  envelope: Envelope,
+  now: Time,
+  edit effects: List<Effect>,
+) -> WorkerId? {
+  if envelope.message is :order(order) {
+    return @obey(id, envelope.partner, order, now, edit effects)
+  }
+
+  @workers[id].receive(envelope, now, edit effects)
+  none
+}
+
+pub fn Fleet.hear_reply(
+  edit self,
+  id: WorkerId,
+  call: Call,
+  is_accepted: Bool,
+  now: Time,
+  edit effects: List<Effect>,
+) {
+  @workers[id].hear_reply(call, is_accepted, now, edit effects)
+  @shelve(id, now, edit effects)
+}
+
+// A partner whose call times out here has to wait for its retry, so it isn't called again first.
+pub fn Fleet.act(edit self, id: WorkerId, now: Time, edit effects: List<Effect>) {
+  @workers[id].act(@postings, now, edit effects)
+  @shelve(id, now, edit effects)
+}
+
+pub fn Fleet.restart(edit self, id: WorkerId, now: Time, edit effects: List<Effect>) {
+  @workers[id].restart(now)
+  @shelve(id, now, edit effects)
+}
+
+// An order is answered only once the custody is here, so the outbox's repeats are the retries.
+fn Fleet.obey(
+  edit self,
+  id: WorkerId,
+  partner: PartnerId,
+  order: Size,
+  now: Time,
+  edit effects: List<Effect>,
+) -> WorkerId? {
+  seat = Seat { partner, pool: id.pool }
+  if order < @postings.order(seat) { return none }
+  if not @pending.has(seat) {
+    @pending[seat] = Pending { from: @postings.worker(seat, @policy) }
+  }
+
+  @postings.post(seat, id.number, order)
+
+  var loser: WorkerId? = none
+  from = @pending[seat].from
+  if from != id and @pending[seat].shelved is none {
+    @pending[seat].shelved = try @workers[from].release(partner, now)
+    loser = from
+  }
+
+  if @pending.swap_remove(seat)?.shelved is some(custody) {
+    if transfer(seat, custody, from, id, @policy) is some(change) {
+      effects.push(:note(partner, :adopted(change)))
+    } else if custody.place is :leaving(_) and from != id {
+      effects.push(:note(partner, :adopted_handover(from)))
+    }
+
+    @workers[id].adopt(partner, custody, now)
+  }
+
+  effects.push(send(id, :outbox, partner, :obeyed(order)))
+  loser
+}
+
+// Lets go of each partner that another worker is waiting for, unless its call is still open. That
+// worker is reminded of its order, so that it needn't wait for the outbox's next repeat.
+fn Fleet.shelve(edit self, id: WorkerId, now: Time, edit effects: List<Effect>) {
+  for seat in @pending.keys() {
+    if @pending[seat].from != id or @pending[seat].shelved is not none { continue }
+    custody = @workers[id].release(seat.partner, now) else continue
+    to = @postings.worker(seat, @policy)
+    if transfer(seat, custody, id, to, @policy) is some(change) {
+      effects.push(:note(seat.partner, :let_go(change)))
+    }
+
+    @pending[seat].shelved = custody
+    effects.push(send(id, :worker(to), seat.partner, :order(@postings.order(seat))))
+  }
+}
+
+// Returns none if the partner is in the other pool or on its way there.
+fn transfer(
+  seat: Seat,
+  custody: Custody,
+  from: WorkerId,
+  to: WorkerId,
+  policy: Policy,
+) -> Transfer? {
+  is_home = to == protocol.home(seat.partner, seat.pool, policy)
+  Transfer { from, to, is_home, carried: worker.carried(try custody.account()) }
+}
+
+fn send(from: WorkerId, to: Node, partner: PartnerId, take message: Message) -> Effect {
+  :send(Envelope { from: :worker(from), to, partner, message })
+}
