@@ -2,7 +2,7 @@
 // Calls to partners don't go through it.
 import random
 import ./policy { Millis, Period, Time }
-import ./protocol { Envelope, MessageKind, Node, PartnerId }
+import ./protocol { Envelope, MessageKind, Node, PartnerId, WorkerId }
 
 pub type Percent = Int where 0 <= it <= 100
 
@@ -44,21 +44,34 @@ pub fn Network.arrivals(edit self, envelope: Envelope, now: Time) -> List<Time> 
     return []
   }
 
-  if @is_cut(envelope, now) or @happens(@conditions.loss_percent) { return [] }
+  if @is_cut(envelope, now) { return [] }
+  draw_arrivals(@conditions, now, edit @rng)
+}
 
-  copies = if @happens(@conditions.duplicate_percent) { 2 } else { 1 }
-  List.filled_by(
-    copies,
-    _ => now + @rng.between(@conditions.min_delay_ms, @conditions.max_delay_ms),
-  )
+// The same for a sign of life. Each has its own luck, which leaves that of other messages alone.
+pub fn Network.sign_arrivals(self, from: WorkerId, now: Time) -> List<Time> {
+  if @parts(:worker(from), :outbox, now) { return [] }
+  workers_seed = random.stream(@conditions.seed, 2 * from.number + Int(from.pool)).next()
+  var rng = random.stream(workers_seed, now)
+  draw_arrivals(@conditions, now, edit rng)
+}
+
+fn draw_arrivals(conditions: Conditions, now: Time, edit rng: random.Rng) -> List<Time> {
+  if happens(conditions.loss_percent, edit rng) { return [] }
+
+  copies = if happens(conditions.duplicate_percent, edit rng) { 2 } else { 1 }
+  List.filled_by(copies, _ => now + rng.between(conditions.min_delay_ms, conditions.max_delay_ms))
 }
 
 // Whether a partition stops a message that's sent or due at this time.
 pub fn Network.is_cut(self, envelope: Envelope, time: Time) -> Bool {
+  @parts(envelope.from, envelope.to, time)
+}
+
+pub fn Network.parts(self, from: Node, to: Node, time: Time) -> Bool {
   @conditions.partitions.any(partition => {
-    (partition.node == envelope.from or partition.node == envelope.to)
-      and partition.at_ms <= time < partition.end()
+    (partition.node == from or partition.node == to) and partition.at_ms <= time < partition.end()
   })
 }
 
-fn Network.happens(edit self, percent: Percent) -> Bool { @rng.below(100) < percent }
+fn happens(percent: Percent, edit rng: random.Rng) -> Bool { rng.below(100) < percent }

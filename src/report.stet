@@ -2,16 +2,24 @@
 import json { Json }
 import ./lanes { Lane, Outcome }
 import ./policy { Time }
-import ./protocol { Call, Carried, Node, Note, PartnerId }
+import ./protocol { Call, Carried, Node, Note, PartnerId, Transfer }
 import ./scenario { Scenario }
 import ./simulation { Entry, Run }
 
-pub type Reason = start | struck_out | cooled_down | failed_trial | passed_trial
+pub type Reason =
+  | start
+  | struck_out
+  | cooled_down
+  | failed_trial
+  | passed_trial
+  | stood_in
+  | went_home
 
 // The end of a move, and what it carried.
 pub data Arrival { at_ms: Time, worker: Node, carried: Carried }
 
-// A partner's entry into a lane, on the worker that decided it.
+// A partner's entry into a lane, on the worker that decided it. For a change of worker within a
+// pool, the lane is the same and `worker` is the one that it left.
 pub data LaneChange {
   at_ms: Time,
   lane: Lane,
@@ -120,9 +128,26 @@ fn PartnerReport.add_note(edit self, note: Note, worker: Node, at_ms: Time) {
       reason = reason_for(@lane(), lane)
       @lanes.push(LaneChange { at_ms, lane, worker, reason })
     }
-    :gave_up(_) | :let_go(_) | :adopted(_) | :adopted_handover(_) => {}
+    :gave_up(_) | :adopted_handover(_) => {}
+    :let_go(transfer) => @lanes.push(@change_of_worker(transfer, at_ms))
+    :adopted(transfer) => @add_adoption(transfer, at_ms)
     :took_over(carried) => @lanes[@lanes.size - 1].arrival = Arrival { at_ms, worker, carried }
   }
+}
+
+fn PartnerReport.change_of_worker(self, transfer: Transfer, at_ms: Time) -> LaneChange {
+  reason: Reason = if transfer.is_home { :went_home } else { :stood_in }
+  LaneChange { at_ms, lane: @lane(), worker: :worker(transfer.from), reason }
+}
+
+// A partner that was let go may have been dealt out again since, even to the worker that it left.
+fn PartnerReport.add_adoption(edit self, transfer: Transfer, at_ms: Time) {
+  last = @lanes.size - 1
+  left_at = if @lanes[last].is_moving() { @lanes.remove(last).at_ms } else { at_ms }
+  if transfer.from == transfer.to { return }
+
+  arrival = Arrival { at_ms, worker: :worker(transfer.to), carried: transfer.carried }
+  @lanes.push(LaneChange { ..@change_of_worker(transfer, left_at), arrival })
 }
 
 fn PartnerReport.end_call(edit self, call: Call, ending: Ending, now: Time) {
@@ -136,12 +161,14 @@ fn PartnerReport.end_call(edit self, call: Call, ending: Ending, now: Time) {
 
 fn PartnerReport.count_lost_handover(edit self) {
   edit change = @lanes[@lanes.size - 1]
-  if change.is_moving() { change.lost_handovers += 1 }
+  if change.is_moving() and change.reason is :struck_out | :passed_trial {
+    change.lost_handovers += 1
+  }
 }
 
-// Whether the partner has left one pool for this lane, and hasn't reached the other yet.
+// Whether the partner has left one worker, and hasn't reached the next yet.
 pub fn LaneChange.is_moving(self) -> Bool {
-  @reason is :struck_out | :passed_trial and @arrival is none
+  @reason is :struck_out | :passed_trial | :stood_in | :went_home and @arrival is none
 }
 
 table ending_of(outcome: Outcome) -> Ending {

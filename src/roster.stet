@@ -21,6 +21,7 @@ pub type Roster {
   pub readonly watches: Map<WorkerId, Watch> = Map(),
   pub readonly postings: Postings = Postings.new(),
   pub readonly order_at: Map<Seat, Time> = Map(),  // When to send each order that's unanswered.
+  pub readonly order_count: Size = 0,              // How many orders it has given in all.
   pub readonly check_at: Time? = none,
 }
 
@@ -98,6 +99,7 @@ fn Roster.deal(edit self, pool: Pool, now: Time) {
 fn Roster.post(edit self, seat: Seat, worker_number: Int, now: Time) {
   @postings.post(seat, worker_number, @postings.order(seat) + 1)
   @order_at[seat] = now
+  @order_count += 1
 }
 
 // Each order is repeated until it's answered, since its worker may have to wait for an open call.

@@ -122,6 +122,14 @@ fn section(title: Str, rows: [List<Text>]) -> Text {
 
 fn history_rows(change: LaneChange) -> List<List<Text>> {
   var why: Text = reason_words(change.reason)
+  if change.reason is :stood_in | :went_home and change.arrival is some(arrival) {
+    why = if change.reason == :stood_in {
+      "{arrival.worker} stood in"
+    } else {
+      "went home to {arrival.worker}"
+    }
+  }
+
   if change.lost_handovers > 0 {
     why.add("; {change.lost_handovers.with_noun("handover")} lost")
   }
@@ -143,6 +151,8 @@ table reason_words(reason: Reason) -> Str {
   :cooled_down  => "began a trial"
   :failed_trial => "failed its trial"
   :passed_trial => "passed its trial"
+  :stood_in     => "left for a stand-in"
+  :went_home    => "left for home"
 }
 
 pub fn carried_words(carried: Carried) -> Text {

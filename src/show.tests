@@ -83,6 +83,8 @@ fn model_change(change: LaneChange) -> List<Text> {
     :cooled_down => ("began a trial", false)
     :failed_trial => ("failed its trial", false)
     :passed_trial => ("passed its trial", true)
+    :stood_in => (change.arrival.map(to => "{to.worker} stood in") else "left for a stand-in", true)
+    :went_home => (change.arrival.map(to => "went home to {to.worker}") else "left for home", true)
   }
 
   var line = "{model_time(change.at_ms)} {change.lane.name} {change.worker} {why}"

@@ -1,5 +1,5 @@
 // Runs a scenario: hosts the nodes, joins them by the simulated network, and keeps a journal.
-part simulation_terms
+part simulation_signs, simulation_terms
 
 import ./accounts { Event }
 import ./fleet { Fleet }
@@ -30,17 +30,22 @@ type Action =
   | arrive(Envelope)
   | reply(WorkerId, Call, is_accepted: Bool)
   | wake(Node)
+  | send_sign(WorkerId)
+  | hear_sign(WorkerId)
+  | check_for_silence
 
 // The order within one millisecond. Faults come first, and nodes act last, on all that has reached
 // them. So a reply at the very deadline counts. If messages can take no time, the outbox acts
 // before the workers, so that they have that millisecond's events when they give out senders.
 table rank(action: Action, min_delay_ms: Int) -> Int {
-  :lose(_) or :crash(_)         | _ => 0
-  :restart(_)                   | _ => 1
-  :publish(_, _)                | _ => 2
-  :arrive(_) or :reply(_, _, _) | _ => 3
-  :wake(:outbox)                | 0 => 4
-  :wake(_)                      | _ => 5
+  :lose(_) or :crash(_)          | _ => 0
+  :restart(_)                    | _ => 1
+  :publish(_, _)                 | _ => 2
+  :arrive(_) or :reply(_, _, _)  | _ => 3
+  :send_sign(_) or :hear_sign(_) | _ => 3
+  :check_for_silence             | _ => 4
+  :wake(:outbox)                 | 0 => 5
+  :wake(_)                       | _ => 6
 }
 
 type Scheduled { at: Time, rank: Int, order: Int, action: Action }
@@ -62,6 +67,11 @@ type World {
   scheduled_count: Int = 0,
   now: Time = 0,
   journal: List<Entry> = [],
+  script_left: Int = 0,  // The series and crashes that have yet to end.
+  are_signs_on: Bool,
+  sign_at: Map<WorkerId, Time> = Map(),  // As with `wake_at`, any other is out of date.
+  check_at: Time? = none,
+  order_count: Size = 0,  // How many orders the outbox has been woken for.
 }
 
 // Runs until nothing is left to do, or to the scenario's deadline.
@@ -82,6 +92,7 @@ fn run_watched(scenario: Scenario, watch: fn(World, Action)) -> Run {
     invariant world.events_by(deadline) == due_events(scenario.events, deadline)
 
     next = world.agenda.pop(comes_before) else panic("it was just seen")
+    if world.script_left == 0 and world.wake_at.is_empty() { world.are_signs_on = false }
     world.now = next.at
     watch(world, next.action)
     world.perform(next.action)
@@ -95,6 +106,7 @@ fn World.new(scenario: Scenario) -> World {
   claim result.events_by(scenario.deadline()) == due_events(scenario.events, scenario.deadline())
 
   policy = scenario.policy
+  deadline = scenario.deadline()
   var world = World {
     scenario,
     ids: scenario.partner_ids(),
@@ -102,6 +114,8 @@ fn World.new(scenario: Scenario) -> World {
     fleet: Fleet.new(scenario.partners.size, policy),
     apps: scenario.partners.map(partner => App.new(partner.script)),
     network: Network.new(scenario.network),
+    script_left: scenario.events.size + scenario.crashes.count(crash => crash.at_ms <= deadline),
+    are_signs_on: policy.takeover_ms is not none,
   }
 
   for i, events in scenario.events { world.schedule(events.at_ms, :publish(i, events.count)) }
@@ -111,6 +125,8 @@ fn World.new(scenario: Scenario) -> World {
     world.schedule(crash.end(), :restart(crash.node))
   }
 
+  for id in world.fleet.workers.keys() { world.start_signs(id) }
+  world.follow_roster()
   world
 }
 
@@ -140,6 +156,9 @@ fn World.perform(edit self, action: Action) {
       @wake(:worker(id), @now)
     }
     :wake(node) => if @wake_at.get(node) == @now { @act(node) }
+    :send_sign(id) => @send_sign(id)
+    :hear_sign(id) => @hear_sign(id)
+    :check_for_silence => @check_for_silence()
   }
 }
 
@@ -149,20 +168,29 @@ fn World.crash(edit self, node: Node) {
   if not @is_down(node) { @log(node, :crashed) }
   @outages.increment(node)
   @wake_at.swap_remove(node)
+  match node {
+    :outbox => @check_at = none
+    :worker(id) => @sign_at.swap_remove(id)
+  }
 }
 
 fn World.restart(edit self, node: Node) {
   @outages[node] -= 1
+  @script_left -= 1
   if @is_down(node) { return }
 
   @log(node, :restarted)
   match node {
-    :outbox => @outbox.restart(@now)
+    :outbox => {
+      @outbox.restart(@now)
+      @follow_roster()
+    }
     :worker(id) => {
       if not @fleet.workers.has(id) { return }
       var effects = List<Effect>()
       @fleet.restart(id, @now, edit effects)
       @carry_out(node, effects)
+      @start_signs(id)
     }
   }
 
@@ -178,7 +206,7 @@ fn World.publish(edit self, series: Size, left: Count) {
   next_at = @now + events.every_ms
   event = @outbox.publish(partner, events.invoice, @now)
   @log(:outbox, :published(partner, event))
-  if left > 1 { @schedule(next_at, :publish(series, left - 1)) }
+  if left > 1 { @schedule(next_at, :publish(series, left - 1)) } else { @script_left -= 1 }
   if not @is_down(:outbox) { @wake(:outbox, @now) }
 }
 
@@ -189,7 +217,10 @@ fn World.deliver(edit self, envelope: Envelope) {
 
   var effects = List<Effect>()
   match envelope.to {
-    :outbox => @outbox.receive(envelope, @now)
+    :outbox => {
+      @outbox.receive(envelope, @now)
+      @follow_roster()
+    }
     :worker(id) => if @fleet.receive(id, envelope, @now, edit effects) is some(loser) {
       if not @is_down(:worker(loser)) { @wake(:worker(loser), @now) }
     }

@@ -1,0 +1,141 @@
+// Whole runs with `takeover_ms`, as their reports show them.
+import ./network { Conditions, Outage }
+import ./policy { Policy }
+import ./protocol { Carried, Node }
+import ./report { Arrival, LaneChange, Notification, PartnerReport, Report }
+import ./scenario { Events, Partner, Scenario }
+import ./scripts { Phase, Reply }
+import ./show
+import ./simulation
+
+fn node(name: Str) -> Node { Node.read(name) else panic("it's a node's name") }
+
+fn outage(name: Str, at_ms: Int, for_ms: Int) -> Outage {
+  Outage { node: node(name), at_ms, for_ms }
+}
+
+// Each partner always gives this reply, and has `count` events. A message takes 1 ms.
+fn scene(names: [Str], reply: Reply, count: Int, every_ms: Int = 0) -> Scenario {
+  Scenario {
+    partners: names.map(name => Partner { name, script: [Phase { replies: [reply] }] }),
+    events: names.map(partner => Events { partner, invoice: "INV-1", count, every_ms }),
+    policy: Policy { takeover_ms: 3_000 },
+    network: Conditions { min_delay_ms: 1, max_delay_ms: 1 },
+  }
+}
+
+fn report_of(scenario: Scenario) -> Report { Report(scenario, simulation.run(scenario)) }
+
+fn calls(partner: PartnerReport) -> List<Notification> {
+  partner.events.flat_map(event => event.notifications)
+}
+
+// Each entry after the first, as its reason, its lane and its two workers.
+fn history(partner: PartnerReport) -> List<Text> {
+  partner.lanes[1..].map(change => {
+    to = change.arrival?.worker.text() else "-"
+    "{change.reason.name} {change.lane.name} {change.worker} {to}"
+  })
+}
+
+fn arrival(change: LaneChange) -> Arrival { change.arrival else panic("the move is over") }
+
+fn is_sent(call: Notification, worker: Str, from_ms: Int, to_ms: Int) -> Bool {
+  call.worker == node(worker) and from_ms <= call.at_ms <= to_ms
+}
+
+fn two_steady_partners(down_ms: Int) -> Scenario {
+  crashes = [outage("fast-1", 10_500, down_ms)]
+  Scenario { ..scene(["a", "b"], :accept(50), 60, 1_000), crashes }
+}
+
+test "another worker stands in for one that's down, until it has been back for a while" {
+  report = report_of(two_steady_partners(30_000))
+  [a, b] = report.partners else panic("there are two")
+  expect is_sent(a.events[11].notifications[0], "fast-2", 13_250, 14_250)
+  expect history(a) == ["stood_in fast fast-1 fast-2", "went_home fast fast-2 fast-1"]
+  expect 43_500 <= arrival(a.lanes[2]).at_ms <= 44_500
+  expect calls(a)[45..].all(call => call.worker == node("fast-1"))
+  expect calls(b).map(call => call.at_ms) == List.filled_by(60, i => 1_000 * i + 1)
+  expect show.report_text(report)
+    .starts_with("After 59.051s: 120 of 120 events delivered, with 0 repeated notifications.")
+}
+
+test "nobody stands in for a short crash, or without the setting" {
+  a = report_of(two_steady_partners(2_000)).partners[0]
+  expect history(a).is_empty() and is_sent(calls(a)[11], "fast-1", 12_501, 12_501)
+
+  waiting = report_of(Scenario { ..two_steady_partners(30_000), policy: Policy {} }).partners[0]
+  expect history(waiting).is_empty() and is_sent(calls(waiting)[11], "fast-1", 40_501, 40_501)
+}
+
+test "a stand-in with no partners of its own goes on with the strikes, attempts and share" {
+  crashes = [outage("fast-1", 500, 60_000)]
+  a = report_of(Scenario { ..scene(["a"], :refuse(100), 1), crashes }).partners[0]
+  expect is_sent(calls(a)[0], "fast-1", 1, 1) and is_sent(calls(a)[1], "fast-1", 301, 301)
+  expect is_sent(calls(a)[2], "fast-2", 3_250, 4_250)
+  expect history(a)[..2] == ["stood_in fast fast-1 fast-2", "struck_out slow fast-2 slow-1"]
+
+  carried = Carried { next_event: 1, backlog: 1, attempts: 2, used_share_ms: 100 }
+  expect arrival(a.lanes[1]).carried == carried
+  expect arrival(a.lanes[2]).carried == Carried { ..carried, attempts: 3 }
+}
+
+test "a worker that's only cut off goes on calling until it loses the partner" {
+  var scenario = scene(["a"], :accept(400), 20)
+  scenario.network.partitions.push(outage("fast-1", 500, 60_000))
+  a = report_of(scenario).partners[0]
+  sent = calls(a)
+  expect sent.size == 20 and a.events.all(event => event.delay_ms is not none)
+  for i in 0..9 { expect is_sent(sent[i], "fast-1", 400 * i + 1, 400 * i + 1) }
+  expect sent[9].at_ms <= 6_500 and sent[9..].all(call => call.worker == node("fast-2"))
+  for i in 1..20 { expect sent[i].at_ms - sent[i - 1].at_ms >= 400 }
+}
+
+test "a takeover waits for the timeout of a call that's saved as open" {
+  var scenario = scene(["a"], :accept(50), 1)
+  scenario.policy.fast_timeout_ms = 8_000
+  scenario.events[0].at_ms = 1_000
+  scenario.crashes.push(outage("fast-1", 1_010, 20_000))
+  a = report_of(scenario).partners[0]
+  expect calls(a).map(call => call.ending) == [:cut_off, :accepted]
+  expect is_sent(calls(a)[0], "fast-1", 1_001, 1_001)
+  expect is_sent(calls(a)[1], "fast-2", 9_001, 9_750)
+  expect arrival(a.lanes[1]).carried
+    == Carried { next_event: 1, backlog: 1, attempts: 1, used_share_ms: 0 }
+}
+
+test "a stand-in that goes silent has all of its partners dealt out" {
+  var scenario =
+    scene(["p1", "p2", "p3", "p4", "p5", "p6", "p7", "p8", "p9"], :accept(50), 30, 1_000)
+  scenario.policy.fast_workers = 3
+  scenario.crashes = [outage("fast-1", 10_500, 60_000), outage("fast-2", 20_500, 60_000)]
+  partners = report_of(scenario).partners
+  expect partners.map(partner => partner.events[17].notifications[0].worker)
+    == [2, 2, 3, 3, 2, 3, 2, 2, 3].map(number => node("fast-{number}"))
+  expect partners.all(partner => partner.events[27].notifications[0].worker == node("fast-3"))
+}
+
+test "a move to a silent worker ends at its stand-in, or waits if there's none" {
+  (slow_workers, to, from_ms) = each((2, "slow-2", 3_000), (1, "slow-1", 100_000))
+  var scenario = scene(["a"], :stall, 1)
+  scenario.policy = Policy { ..scenario.policy, slow_workers, strikes: 1 }
+  scenario.crashes.push(outage("slow-1", 0, 100_000))
+  a = report_of(scenario).partners[0]
+  expect history(a)[0] == "struck_out slow fast-1 {to}" and a.lanes[1].at_ms == 2_001
+
+  moved = arrival(a.lanes[1])
+  expect from_ms <= moved.at_ms <= from_ms + 1_000
+  expect moved.carried == Carried { next_event: 1, backlog: 1, attempts: 1, used_share_ms: 2_000 }
+  expect calls(a)[1..]
+    .all(call => call.at_ms >= moved.at_ms and "{call.worker}".starts_with("slow"))
+}
+
+test "nobody goes silent for a crash of the outbox" {
+  crashes = [outage("outbox", 500, 10_000)]
+  report = report_of(Scenario { ..scene(["a"], :accept(400), 50), crashes })
+  a = report.partners[0]
+  expect history(a).is_empty() and calls(a).size == 50
+  for i, call in calls(a) { expect is_sent(call, "fast-1", 400 * i + 1, 400 * i + 1) }
+  expect (report.lost_messages, report.ended_ms) == (0, 20_001)
+}
