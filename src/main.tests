@@ -126,6 +126,73 @@ test "the trace has a line for each step" with scenarios {
   })
 }
 
+// One partner, with these other settings.
+fn with_takeover(settings: Str) -> Text {
+  events = `[{"partner": "a", "invoice": ""}]`
+  "\{\"partners\": [{accepts}], \"events\": {events}, \"policy\": \{{settings}}, "
+    + `"network": {"max_delay_ms": 1}}`
+}
+
+test "takeover_ms is refused outside its limits, by name" with scenarios {
+  (refused, allowed) = each(
+    (`"takeover_ms": 501`, `"takeover_ms": 502`),
+    (`"takeover_ms": 3000, "slow_workers": 1001`, `"takeover_ms": 3000, "slow_workers": 1000`),
+  )
+  with_tool(() => {
+    result = run_command("", input: with_takeover(refused))
+    expect (result.exit_code, result.stdout) == (1, "") and result.stderr.contains("takeover_ms")
+    expect run_command("", input: with_takeover(allowed)).stdout.starts_with("After 0.051s: 1 of 1")
+  })
+}
+
+// The partner is in a call when it's sent home.
+const stand_in = """
+  \{
+    "partners": [\{"name": "a", "script": [\{"replies": [\{"accept": 50}]}]}],
+    "events": [\{"partner": "a", "invoice": "", "count": 2, "every_ms": 6990}],
+    "policy": \{"takeover_ms": 3000},
+    "network": \{"max_delay_ms": 1},
+    "crashes": [\{"node": "fast-1", "at_ms": 10, "for_ms": 3990}]
+  }
+  """
+
+test "each format names both workers of a takeover or a return, and what it carried"
+    with scenarios {
+  with_tool(() => {
+    expect run_command("", input: stand_in).stdout.lines()[10..14] == [
+      "    3.003s  fast  fast-1  fast-2 stood in",
+      "    3.003s        fast-2  took over 1 event from #1, 1 attempt, 0.000s of used share",
+      "    7.041s  fast  fast-2  went home to fast-1",
+      "    7.042s        fast-1  took over 0 events from #3, 0 attempts, 0.050s of used share",
+    ]
+
+    lines = run_command("--format trace", input: stand_in).stdout.lines()
+    expect lines.size == 12
+      and [lines[3], lines[10], lines[11]] == [
+        "   3.003s  fast-2  a: stood in for fast-1, and took over 1 event from #1, 1 attempt, "
+          + "0.000s of used share",
+        "   7.041s  fast-2  a: leaving for fast-1 with 0 events from #3, 0 attempts, "
+          + "0.050s of used share",
+        "   7.042s  fast-1  a: went home from fast-2, with 0 events from #3, 0 attempts, "
+          + "0.050s of used share",
+      ]
+
+    report = json.parse(run_command("--format json", input: stand_in).stdout)
+    expect report.at("partners").item(0).at("lanes").item(2).json()
+      == `{"at_ms":7041,"lane":"fast","worker":"fast-2","reason":"went_home","lost_handovers":0,`
+        + `"arrival":{"at_ms":7042,"worker":"fast-1",`
+        + `"carried":{"next_event":3,"backlog":0,"attempts":0,"used_share_ms":50}}}`
+  })
+}
+
+test "a run that stops in the middle of a return says so" with scenarios {
+  input = stand_in.replace(`"crashes"`, `"until_ms": 7041, "crashes"`)
+  with_tool(() => {
+    expect run_command("", input: input).stdout
+      .contains("    7.041s  fast  fast-2  left for home; still being handed over\n")
+  })
+}
+
 test "an empty scenario, and each exit code" with scenarios {
   with_tool(() => {
     expect run_command("", input: `{"partners": [], "events": []}`).stdout

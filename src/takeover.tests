@@ -1,9 +1,10 @@
 // Whole runs with `takeover_ms`, as their reports show them.
+import ./drawn { random_scenario }
 import ./network { Conditions, Outage }
 import ./policy { Policy }
 import ./protocol { Carried, Node }
 import ./report { Arrival, LaneChange, Notification, PartnerReport, Report }
-import ./scenario { Events, Partner, Scenario }
+import ./scenario { Events, Loss, Partner, Scenario }
 import ./scripts { Phase, Reply }
 import ./show
 import ./simulation
@@ -138,4 +139,62 @@ test "nobody goes silent for a crash of the outbox" {
   expect history(a).is_empty() and calls(a).size == 50
   for i, call in calls(a) { expect is_sent(call, "fast-1", 400 * i + 1, 400 * i + 1) }
   expect (report.lost_messages, report.ended_ms) == (0, 20_001)
+}
+
+test "a stand-in finishes a handover that a silent worker began" {
+  var scenario = scene(["a"], :stall, 1)
+  scenario.policy.strikes = 1
+  scenario.losses.push(Loss { message: :handover, partner: "a" })
+  scenario.crashes.push(outage("fast-1", 2_100, 60_000))
+  a = report_of(scenario).partners[0]
+  expect history(a)[..2] == ["struck_out slow fast-1 slow-1", "cooled_down trial slow-1 -"]
+  expect a.lanes[1].lost_handovers == 1 and arrival(a.lanes[1]).at_ms == 5_003
+}
+
+test "a partner that passes its trial enters the fast pool at a stand-in, and later goes home" {
+  var scenario = scene(["a"], :accept(50), 40, 1_000)
+  scenario.policy.strikes = 1
+  scenario.partners[0].script = [
+    Phase { replies: [:refuse(50)] },
+    Phase { from_ms: 100, replies: [:accept(50)] },
+  ]
+  scenario.crashes.push(outage("fast-1", 1_000, 20_000))
+  expect history(report_of(scenario).partners[0]) == [
+    "struck_out slow fast-1 slow-1",
+    "cooled_down trial slow-1 -",
+    "passed_trial fast slow-1 fast-2",
+    "went_home fast fast-2 fast-1",
+  ]
+}
+
+test "a partner that's never idle goes home as its call ends" {
+  crashes = [outage("fast-1", 500, 10_000)]
+  a = report_of(Scenario { ..scene(["a"], :accept(400), 50), crashes }).partners[0]
+  last_away = calls(a).last_where(call => call.worker == node("fast-2")) else panic("it stood in")
+  expect last_away.at_ms <= 13_502 and a.lanes[2].at_ms == last_away.at_ms + 400
+  expect arrival(a.lanes[2]).at_ms == a.lanes[2].at_ms + 1
+  expect a.events.sum(event => event.repeats()) == 1  // For the call that the crash cut off.
+}
+
+test "a partner that's let go, and dealt back before it arrives, has no entry" {
+  // The order to go home gets to fast-1 at 13,502, in a call that ends after its second crash.
+  crashes = [outage("fast-1", 500, 10_000), outage("fast-1", 13_503, 60_000)]
+  a = report_of(Scenario { ..scene(["a"], :accept(400), 50), crashes }).partners[0]
+  expect history(a) == ["stood_in fast fast-1 fast-2"]
+  expect a.events.all(event => event.delay_ms is not none)
+}
+
+test "signs of life aren't logged, lost or waited for" {
+  var scenario = scene(["a"], :accept(50), 1)
+  scenario.network.partitions.push(outage("fast-2", 0, 60_000))
+  run = simulation.run(scenario)
+  expect run.ended_at == 51 and run == simulation.run(Scenario { ..scenario, policy: Policy {} })
+}
+
+test "with no faults and a fixed delay, the setting changes nothing" (seed: Int, delay_ms: u8) {
+  var plain = Scenario { ..random_scenario(seed), crashes: [], losses: [] }
+  plain.network = Conditions { min_delay_ms: Int(delay_ms), max_delay_ms: Int(delay_ms) }
+  var watched = copy plain
+  watched.policy.takeover_ms = 2 * (plain.policy.resend_ms + Int(delay_ms))
+  expect simulation.run(watched) == simulation.run(plain)
 }

@@ -36,8 +36,9 @@ fn describe_note(note: Note) -> Text {
     :let_go(change) =>
       "leaving for {Node.worker(change.to)} with {show.carried_words(change.carried)}"
     :adopted(change) => {
-      how = if change.is_home { "went home" } else { "stood in" }
-      "{how}, and took over from {Node.worker(change.from)} {show.carried_words(change.carried)}"
+      (from, carried) = (Node.worker(change.from), show.carried_words(change.carried))
+      if change.is_home { return "went home from {from}, with {carried}" }
+      "stood in for {from}, and took over {carried}"
     }
     :adopted_handover(from) => "took on the handover that {Node.worker(from)} was sending"
   }
