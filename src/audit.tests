@@ -1,13 +1,13 @@
 // Checks the rules of NOTES.md on whole runs of random scenarios. The auditor reads only the
-// scenario, the journal and the messages that reach each node. It works out every lane, attempt,
-// share and wait for itself, and from those what the report has to say.
+// scenario, the journal, the messages that reach each node and the outbox's orders. It works out
+// every lane, attempt, share and wait for itself, and from those what the report has to say.
 import random
 import ./accounts { Event }
-import ./drawn { Delays, covers, random_scenario, rounded, shrunk, with_delays }
+import ./drawn { Delays, covers, random_scenario, rounded, shrunk, with_delays, with_takeover }
 import ./lanes { Lane, Outcome }
 import ./network { Outage }
-import ./policy { Policy }
-import ./protocol { Call, Carried, Envelope, Node, WorkerId }
+import ./policy { Policy, Pool }
+import ./protocol { Call, Carried, Envelope, Node, Transfer, WorkerId }
 import ./report {
   Arrival, Delivery, Ending, LaneChange, Notification, PartnerReport, Reason, Report,
 }
@@ -32,13 +32,29 @@ type Expected {
   trial_from: Int = 0,
   carried: Carried? = none,
   moves: Int = 0,
-  unreceipted: Map<Node, Int> = Map(),  // The move whose handover each worker is repeating.
+  unreceipted: Map<Pool, Int> = Map(),  // The move whose handover each pool is repeating.
   confirmed: Int = 0,                   // How many events the outbox knows to be stored.
   report: PartnerReport,
+  seats: Map<Pool, Serving>,
+  cut_off_until: Int? = none,  // The timeout of a call that's cut off, while it's saved as open.
+  left: Node? = none,          // The worker that let it go, until another of that pool has it.
 
   // Shares are modelled as in start-time fair queueing, by tags on each worker's virtual clock.
   start_tag: Int = 0,
   tag: Int = 0,
+}
+
+// Who is to serve a partner in one pool, by the newest order that has arrived.
+type Serving {
+  worker: Node,
+  order: Int = 0,
+  is_shelved: Bool = false,  // Whether it was let go, and no order has reached that worker since.
+  unanswered: Int? = none,   // The outbox's newest order.
+}
+
+fn pool_of(node: Node) -> Pool {
+  :worker(id) = node else panic("it's a worker")
+  id.pool
 }
 
 // From when the partner has an event, no open call and no retry to wait for, if that's known yet.
@@ -117,6 +133,10 @@ pub fn audit(scenario: Scenario) -> Findings {
       script: partner.script,
       keeper: worker,
       report: PartnerReport { name: partner.name, lanes: [start] },
+      seats: Map.of_pairs([
+        (Pool.fast, Serving { worker }),
+        (Pool.slow, Serving { worker: dealt_to(i, :slow, scenario.policy) }),
+      ]),
     }
   })
 
@@ -136,6 +156,8 @@ pub fn audit(scenario: Scenario) -> Findings {
     match step {
       :logged(entry) => auditor.check(entry)
       :arrived(envelope, _) => auditor.check_arrival(envelope)
+      :posted(seat, posting, _) =>
+        auditor.partners[seat.partner].seats[seat.pool].unanswered = posting.order
     }
   }
 
@@ -162,6 +184,7 @@ fn Auditor.is_finished(self, scenario: Scenario) -> Bool {
       and partner.confirmed == total
       and partner.keeper is not none
       and partner.unreceipted.is_empty()
+      and partner.seats.all((_, seat) => seat.unanswered is none)
   })
 }
 
@@ -225,7 +248,11 @@ fn Auditor.advance_to(edit self, time: Int) {
   if time == @now { return }
 
   for partner in @partners {
+    // A change of worker waits for nothing but a call that's saved as open, and then an order.
+    seat = partner.seats[partner.lane.pool]
+    expect partner.left is none or seat.is_shelved
     node = partner.keeper else continue
+    expect node == seat.worker or partner.call is not none or partner.cut_off_until is not none
     if partner.call is not none {
       expect time <= partner.scripted_end(@timeout(partner.lane)).1
     }
@@ -267,17 +294,35 @@ fn Auditor.check_arrival(edit self, envelope: Envelope) {
       expect count <= partner.stored_at.size
       partner.confirmed = max(partner.confirmed, count)
     }
-    :receipt(move) => if partner.unreceipted.get(envelope.to) == move {
-      partner.unreceipted.swap_remove(envelope.to)
+    :receipt(move) => {
+      pool = pool_of(envelope.to)
+      if partner.seats[pool].worker != envelope.to or partner.seats[pool].is_shelved { return }
+      if partner.unreceipted.get(pool) == move { partner.unreceipted.swap_remove(pool) }
     }
-    :handover(_) | :order(_) | :obeyed(_) => {}
+    :handover(_) => {}
+    :order(order) => {
+      edit seat = partner.seats[pool_of(envelope.to)]
+      if order < seat.order {
+        @seen.add("late order")
+        return
+      }
+
+      seat = Serving { ..seat, worker: envelope.to, order, is_shelved: false }
+      if pool_of(envelope.to) == partner.lane.pool and partner.cut_off_until is some(until) {
+        if @now > until { partner.cut_off_until = none } else { @seen.add("wait for a timeout") }
+      }
+    }
+    :obeyed(order) => {
+      edit seat = partner.seats[pool_of(envelope.from)]
+      if seat.unanswered == order { seat.unanswered = none }
+    }
   }
 }
 
 // A late repeat of an earlier handover is a lost message, but doesn't hold up the current move.
 fn Auditor.count_lost_handover(edit self, id: Size, move: Int) {
   edit partner = @partners[id]
-  if partner.keeper is not none { return }
+  if partner.keeper is not none or partner.left is not none { return }
   if move == partner.moves {
     partner.last_change().lost_handovers += 1
   } else {
@@ -302,34 +347,98 @@ fn Auditor.check(edit self, entry: Entry) {
     }
     :noted(id, :entered(lane)) => expect @partners[id].lane == lane
     :noted(id, :gave_up(carried)) => {
+      @check_leaving(id, node, carried)
       edit partner = @partners[id]
-      expect partner.keeper == node and partner.call is none
-      expect carried.next_event == partner.delivered + 1 and carried.attempts == partner.attempts
-      expect carried.used_share_ms == max(partner.tag - @clocks.get_or_insert(node, 0), 0)
-      expect partner.delivered + carried.backlog == partner.stored_at.size
-      partner.keeper = none
-      partner.carried = carried
       partner.moves += 1
-      partner.unreceipted[node] = partner.moves
+      partner.unreceipted[pool_of(node)] = partner.moves
+      edit seat = partner.seats[pool_of(node)]
+      seat.is_shelved = seat.worker != node
     }
     :noted(id, :took_over(carried)) => {
       edit partner = @partners[id]
-      expect partner.keeper is none and partner.carried == carried
-      expect node == dealt_to(id, partner.lane, @policy)
-      partner.keeper = node
-      partner.unreceipted.swap_remove(node)
-      partner.last_change().arrival = Arrival { at_ms: @now, worker: node, carried }
-      partner.tag = @clocks.get_or_insert(node, 0) + carried.used_share_ms
+      expect partner.left is none
+      partner.unreceipted.swap_remove(pool_of(node))
+      if node != dealt_to(id, partner.lane, @policy) { @seen.add("move to a stand-in") }
+      @check_taking(id, node, carried)
     }
-    :noted(_, :let_go(_) | :adopted(_) | :adopted_handover(_)) => panic("there's no takeover_ms")
+    :noted(id, :let_go(change)) => {
+      @seen.add("wait for a call")
+      expect node == :worker(change.from)
+      @check_letting_go(id, change)
+      @partners[id].seats[pool_of(node)].is_shelved = true
+    }
+    :noted(id, :adopted(change)) => @check_adoption(id, node, change)
+    :noted(id, :adopted_handover(_)) => {
+      @seen.add("handover taken on")
+      expect @partners[id].seats[pool_of(node)].worker == node
+      expect @partners[id].unreceipted.has(pool_of(node))
+    }
     :lost(id, kind, _) => {
       @seen.add("lost {kind?.name else "takeover"}")
       if replace(edit @is_loss_due, false) { return }
       @lost_messages += 1
-      if kind == :handover { @count_lost_handover(id, @partners[id].unreceipted[node]) }
+      if kind == :handover {
+        @count_lost_handover(id, @partners[id].unreceipted[pool_of(node)])
+      }
     }
     :crashed => @check_crash(node)
-    :restarted => @down.swap_remove(node)
+    :restarted => {
+      @down.swap_remove(node)
+      for edit partner in @partners {
+        if partner.keeper == node { partner.cut_off_until = none }
+      }
+    }
+  }
+}
+
+// However a partner leaves a worker, it has no call open and takes everything with it.
+fn Auditor.check_leaving(edit self, id: Size, node: Node, carried: Carried) {
+  edit partner = @partners[id]
+  expect partner.keeper == node and partner.call is none and partner.cut_off_until is none
+  expect carried.next_event == partner.delivered + 1 and carried.attempts == partner.attempts
+  expect carried.used_share_ms == max(partner.tag - @clocks.get_or_insert(node, 0), 0)
+  expect partner.delivered + carried.backlog == partner.stored_at.size
+  partner.keeper = none
+  partner.carried = carried
+}
+
+fn Auditor.check_taking(edit self, id: Size, node: Node, carried: Carried) {
+  edit partner = @partners[id]
+  expect partner.keeper is none and partner.carried == carried
+  expect node == partner.seats[partner.lane.pool].worker and pool_of(node) == partner.lane.pool
+  partner.keeper = node
+  partner.last_change().arrival = Arrival { at_ms: @now, worker: node, carried }
+  partner.tag = @clocks.get_or_insert(node, 0) + carried.used_share_ms
+}
+
+fn Auditor.reason_to_go(self, id: Size, to: Node) -> Reason {
+  if to == dealt_to(id, @partners[id].lane, @policy) { :went_home } else { :stood_in }
+}
+
+fn Auditor.check_letting_go(edit self, id: Size, change: Transfer) {
+  (from, to) = (Node.worker(change.from), Node.worker(change.to))
+  @check_leaving(id, from, change.carried)
+  reason = @reason_to_go(id, to)
+  edit partner = @partners[id]
+  expect to == partner.seats[partner.lane.pool].worker and to != from
+  partner.left = from
+  partner.report.lanes.push(LaneChange { at_ms: @now, lane: partner.lane, worker: from, reason })
+}
+
+fn Auditor.check_adoption(edit self, id: Size, node: Node, change: Transfer) {
+  if @partners[id].left is none { @check_letting_go(id, change) }
+  expect node == :worker(change.to) and @partners[id].left.take() == :worker(change.from)
+  @check_taking(id, node, change.carried)
+
+  reason = @reason_to_go(id, node)
+  expect change.is_home == (reason == :went_home)
+  edit partner = @partners[id]
+  partner.last_change().reason = reason
+  if change.from == change.to {
+    @seen.add("dealt back")
+    partner.report.lanes.pop()
+  } else {
+    @seen.add("{reason.name} in the {partner.lane.name} lane")
   }
 }
 
@@ -354,6 +463,7 @@ fn Auditor.check_call(edit self, node: Node, call: Call) {
   :worker(id) = node else panic("only workers call partners")
   partner = copy @partners[call.partner]
   expect not @down.has(node) and partner.keeper == node and partner.call is none
+  expect node == partner.seats[id.pool].worker
   expect call.started == @now and call.timeout_ms == @timeout(partner.lane)
 
   // Only healthy partners use fast senders, and no worker has more calls than it may.
@@ -458,6 +568,7 @@ fn Auditor.check_crash(edit self, node: Node) {
         partner.tag = partner.start_tag
       }
 
+      partner.cut_off_until = partner.call.map(call => call.started + call.timeout_ms)
       partner.close_call(:cut_off, @now)
       partner.replies.add("x")
     }
@@ -516,4 +627,42 @@ test "the random scenarios reach the cases that matter, whatever the least delay
     "two slow calls cut off in a row",
     "wait for a trial sender",
   ]
+}
+
+test "every rule holds when workers stand in" (seed: Int, delays: Delays, step: u16) {
+  scenario = with_takeover(with_delays(random_scenario(seed), delays), seed)
+  _ = audit(scenario)
+
+  journal = simulation.run(scenario).journal
+  _ = audit(Scenario { ..scenario, until_ms: journal[Int(step) % journal.size].at })
+}
+
+test "every rule holds when workers stand in, and times coincide or are short" (seed: Int) {
+  var rng = random.new(seed)
+  _ = audit(with_takeover(rounded(random_scenario(seed), each(0, 100)), seed))
+  _ = audit(with_takeover(shrunk(random_scenario(seed), edit rng), seed))
+}
+
+test "the random scenarios reach the takeovers that matter" {
+  var seen = Set<Text>()
+  for seed in 0..100 {
+    seen.add_all(audit(with_takeover(random_scenario(seed), seed)).seen)
+  }
+
+  for wanted in [
+    "dealt back",
+    "handover taken on",
+    "late order",
+    "lost takeover",
+    "move to a stand-in",
+    "wait for a call",
+    "wait for a timeout",
+  ] {
+    expect seen.has(wanted)
+  }
+
+  for lane in Lane.all {
+    expect seen.has("stood_in in the {lane.name} lane")
+    expect seen.has("went_home in the {lane.name} lane")
+  }
 }

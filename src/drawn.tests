@@ -116,6 +116,32 @@ pub fn with_delays(take scenario: Scenario, delays: Delays) -> Scenario {
   scenario
 }
 
+// Adds `takeover_ms`, more workers, and outages that may outlast it.
+pub fn with_takeover(take scenario: Scenario, seed: Int) -> Scenario {
+  var rng = random.stream(seed, 1)
+  least = 2 * (scenario.policy.resend_ms + scenario.network.max_delay_ms)
+  takeover_ms = least + least * rng.below(3) / 2
+  scenario.policy = Policy {
+    ..scenario.policy,
+    fast_workers: scenario.policy.fast_workers + rng.below(3),
+    slow_workers: scenario.policy.slow_workers + rng.below(2),
+    takeover_ms,
+  }
+
+  span_ms = scenario.crashes.map(crash => crash.end()).max() else 1
+  for i, outage in random_outages(scenario.policy, edit rng) {
+    long = Outage {
+      ..outage,
+      at_ms: rng.below(span_ms),
+      for_ms: rng.between(takeover_ms / 2, 3 * takeover_ms),
+    }
+
+    if i % 2 == 0 { scenario.crashes.push(long) } else { scenario.network.partitions.push(long) }
+  }
+
+  scenario
+}
+
 // Rounds times to 100 ms, so that events, replies, retries, resends and crashes often coincide.
 pub fn rounded(take scenario: Scenario, delay_ms: Int) -> Scenario {
   scenario.policy = Policy { ..scenario.policy, cooldown_ms: 200, retry_ms: 100, resend_ms: 100 }

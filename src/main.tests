@@ -1,7 +1,7 @@
 // These tests run the real main on a simulated machine.
 import server/scenarios { CommandResult, run_command, start_command }
 import ./audit
-import ./drawn { Delays, random_scenario, with_delays }
+import ./drawn { Delays, random_scenario, with_delays, with_takeover }
 
 const outage: [u8] = embed "../examples/outage.json"
 const outage_report: [u8] = embed "../examples/outage.txt"
@@ -35,7 +35,7 @@ test "the command prints what the audit found" (seed: Int, delays: Delays) with 
   whole = with_delays(random_scenario(seed), delays)
   stopped = Scenario { ..whole, until_ms: simulation.run(whole).ended_at / 3 }
   with_tool(() => {
-    for drawn_scenario in [whole, stopped] {
+    for drawn_scenario in [whole, stopped, with_takeover(whole, seed)] {
       expected = audit.audit(drawn_scenario).report
       input = json.encode(drawn_scenario)
       expect run_command("--format json", input: input)
@@ -127,7 +127,7 @@ test "the trace has a line for each step" with scenarios {
 }
 
 // One partner, with these other settings.
-fn with_takeover(settings: Str) -> Text {
+fn with_settings(settings: Str) -> Text {
   events = `[{"partner": "a", "invoice": ""}]`
   "\{\"partners\": [{accepts}], \"events\": {events}, \"policy\": \{{settings}}, "
     + `"network": {"max_delay_ms": 1}}`
@@ -139,9 +139,9 @@ test "takeover_ms is refused outside its limits, by name" with scenarios {
     (`"takeover_ms": 3000, "slow_workers": 1001`, `"takeover_ms": 3000, "slow_workers": 1000`),
   )
   with_tool(() => {
-    result = run_command("", input: with_takeover(refused))
+    result = run_command("", input: with_settings(refused))
     expect (result.exit_code, result.stdout) == (1, "") and result.stderr.contains("takeover_ms")
-    expect run_command("", input: with_takeover(allowed)).stdout.starts_with("After 0.051s: 1 of 1")
+    expect run_command("", input: with_settings(allowed)).stdout.starts_with("After 0.051s: 1 of 1")
   })
 }
 

@@ -1,5 +1,6 @@
 import ./network { Conditions, Outage }
 import ./policy { Policy }
+import ./postings { Posting, Seat }
 import ./report { Report }
 import ./scenario { Events, Loss, Partner }
 import ./scripts { Phase, Reply }
@@ -7,22 +8,28 @@ import ./scripts { Phase, Reply }
 const fast_1: Node = :worker(WorkerId { pool: :fast, number: 1 })
 const slow_1: Node = :worker(WorkerId { pool: :slow, number: 1 })
 
-// A journal entry, or a message that's due at a node, which may be down or out of reach.
-pub type Step = logged(Entry) | arrived(Envelope, at: Time)
+// A journal entry, a message that's due at a node, which may be down or out of reach, or a new
+// order that the outbox has decided on.
+pub type Step = logged(Entry) | arrived(Envelope, at: Time) | posted(Seat, Posting, at: Time)
 
 pub fn Step.time(self) -> Time {
   match self {
     :logged(entry) => entry.at
-    :arrived(_, at) => at
+    :arrived(_, at) | :posted(_, _, at) => at
   }
 }
 
 // Runs a scenario for src/audit.tests, and returns the run with its steps in order.
 pub fn run_in_steps(scenario: Scenario) -> (Run, List<Step>) {
-  var steps = List<Step>(), logged = 0
+  var steps = List<Step>(), logged = 0, posted = Map<Seat, Posting>()
   watched = run_watched(scenario, (world, action) => {
     for entry in world.journal[logged..] { steps.push(:logged(entry)) }
     logged = world.journal.size
+    for seat, posting in world.outbox.roster.postings.latest {
+      if posted.get(seat) != posting { steps.push(:posted(seat, posting, world.now)) }
+      posted[seat] = posting
+    }
+
     if action is :arrive(envelope) { steps.push(:arrived(envelope, world.now)) }
   })
 

@@ -133,6 +133,7 @@ fn check_traffic(scenario: Scenario) {
         expected.receive(envelope, at)
         arrived.increment((at, envelope.to, envelope.partner, protocol.kind_of(envelope.message)))
       }
+      :posted(_, _, _) => panic("these scenarios have no takeover_ms")
     }
   }
 
