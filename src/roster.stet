@@ -36,7 +36,7 @@ pub fn Roster.new(partners: Size, policy: Policy) -> Roster {
   Roster { policy, partners, watches, check_at: policy.takeover_ms }
 }
 
-// Any message from a worker ends its silence.
+// Any message from a worker ends its silence. The host may tell of one that's sure to come.
 pub fn Roster.hear(edit self, id: WorkerId, now: Time) {
   edit watch = @watches.get(id) else return
   watch.heard_at = max(watch.heard_at, now)

@@ -130,6 +130,23 @@ test "the orders are the model's when many things happen in the same millisecond
   check_orders(scenario)
 }
 
+test "silence counts from the last sign of life to arrive, though later ones overtook it" {
+  var scenario = random_scenario(0)
+  scenario.policy = Policy { resend_ms: 100, takeover_ms: 600 }
+  scenario.events.clear()
+  scenario.crashes.clear()
+  partitions = List.filled_by(6, i => {
+    Outage {
+      node: :worker(WorkerId { pool: :fast, number: 1 }),
+      at_ms: 2_500 * i + 901,
+      for_ms: 900,
+    }
+  })
+
+  scenario.network = Conditions { seed: each(0..20), max_delay_ms: 200, partitions }
+  check_orders(scenario)
+}
+
 fn round(edit outage: Outage) {
   outage.at_ms = outage.at_ms.round_up(100)
   outage.for_ms = outage.for_ms.round_up(100)

@@ -71,7 +71,8 @@ type World {
   are_signs_on: Bool,
   sign_at: Map<WorkerId, Time> = Map(),  // As with `wake_at`, any other is out of date.
   check_at: Time? = none,
-  order_count: Size = 0,  // How many orders the outbox has been woken for.
+  turning_points: List<Time>,  // In order: when each fault starts and ends, and the deadline.
+  order_count: Size = 0,       // How many orders the outbox has been woken for.
 }
 
 // Runs until nothing is left to do, or to the scenario's deadline.
@@ -116,6 +117,7 @@ fn World.new(scenario: Scenario) -> World {
     network: Network.new(scenario.network),
     script_left: scenario.events.size + scenario.crashes.count(crash => crash.at_ms <= deadline),
     are_signs_on: policy.takeover_ms is not none,
+    turning_points: turning_points(scenario),
   }
 
   for i, events in scenario.events { world.schedule(events.at_ms, :publish(i, events.count)) }

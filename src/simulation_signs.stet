@@ -2,6 +2,11 @@
 // counts as work, and it stops for good once the work is done.
 part of simulation
 
+fn turning_points(scenario: Scenario) -> List<Time> {
+  faults = scenario.crashes + scenario.network.partitions
+  (faults.flat_map(fault => [Int(fault.at_ms), fault.end()]) + [scenario.deadline()]).sorted()
+}
+
 fn World.start_signs(edit self, id: WorkerId) {
   if @are_signs_on { @schedule_sign(id, @now) }
 }
@@ -14,11 +19,42 @@ fn World.schedule_sign(edit self, id: WorkerId, time: Time) {
 fn World.send_sign(edit self, id: WorkerId) {
   if not @are_signs_on or @sign_at.get(id) != @now { return }
   for time in @network.sign_arrivals(id, @now) { @schedule(time, :hear_sign(id)) }
-  @schedule_sign(id, @now + @scenario.policy.resend_ms)
+  @schedule_sign(id, @skip_signs(id) else (@now + @scenario.policy.resend_ms))
+}
+
+// A quiet run would spend all its time on signs of life. So if they're sure to be all lost or all
+// heard for a while, to no effect, this returns the time of one near the end of that.
+fn World.skip_signs(edit self, id: WorkerId) -> Time? {
+  conditions = @scenario.network
+  resend_ms = @scenario.policy.resend_ms
+  takeover_ms = @scenario.policy.takeover_ms else panic("signs are sent only with takeover_ms")
+  var until = try @turning_points.get(@turning_points.partition_point(at => at <= @now))
+  are_heard = conditions.loss_percent < 100 and @is_in_touch(id)
+  if are_heard {
+    watch = @outbox.roster.watches[id]
+    may_go_silent = watch.heard_at + takeover_ms < @now + conditions.max_delay_ms
+    if conditions.loss_percent > 0 or may_go_silent { return none }
+    match watch.presence {
+      :present => {}
+      :back(since) => until = min(until, since + takeover_ms)
+      :silent | :unheard => return none
+    }
+  }
+
+  // Signs overtake each other, so this leaves time for one to be heard after all that are skipped.
+  count = (until - 1 - 2 * conditions.max_delay_ms - @now) / resend_ms
+  if count < 2 { return none }
+  next = @now + count * resend_ms
+  if are_heard { @outbox.hear_sign_of_life(id, next) }  // Ahead of time, for all those before it.
+  next
+}
+
+fn World.is_in_touch(self, id: WorkerId) -> Bool {
+  not @is_down(:outbox) and not @network.parts(:worker(id), :outbox, @now)
 }
 
 fn World.hear_sign(edit self, id: WorkerId) {
-  if not @are_signs_on or @is_down(:outbox) or @network.parts(:worker(id), :outbox, @now) { return }
+  if not @are_signs_on or not @is_in_touch(id) { return }
   @outbox.hear_sign_of_life(id, @now)
   @follow_roster()
 }

@@ -198,3 +198,13 @@ test "with no faults and a fixed delay, the setting changes nothing" (seed: Int,
   watched.policy.takeover_ms = 2 * (plain.policy.resend_ms + Int(delay_ms))
   expect simulation.run(watched) == simulation.run(plain)
 }
+
+test "the signs of life in a long quiet time cost nothing, whether they're heard or lost" {
+  var scenario = scene(["a"], :accept(50), 2, 1_000_000_000_000)
+  scenario.network.partitions.push(outage("fast-1", 1_000, 400_000_000_000))
+  scenario.crashes.push(outage("outbox", 500_000_000_000, 400_000_000_000))
+  a = report_of(scenario).partners[0]
+  expect history(a) == ["stood_in fast fast-1 fast-2", "went_home fast fast-2 fast-1"]
+  expect a.lanes[1..].map(change => change.at_ms) == [3_752, 400_000_004_002]
+  expect is_sent(calls(a)[1], "fast-1", 1_000_000_000_001, 1_000_000_000_001)
+}
