@@ -1,14 +1,17 @@
 // A proof that a partner has exactly one keeper and loses no event, under any crash, and any loss,
 // delay or repeat of messages.
 //
-// A Route is the outbox and one partner's two workers, running their real code, with every message
-// that they ever sent. Its methods are all that a host can do to them, at any times and in any
-// order. A message stays for good, so it may arrive at any later time, many times or never. The
-// program doesn't run this module.
+// A Route is the outbox and the worker of each pool that has one partner's custody, running their
+// real code, with every message that they ever sent. Its methods are all that a host can do to
+// them, at any times and in any order. A message stays for good, so it may arrive at any later
+// time, many times or never. src/fleet.stet shows that no other worker has the custody. The program
+// doesn't run this module.
 import ./accounts { Account, Event }
+import ./custody { Custody }
 import ./outbox { Outbox }
 import ./policy { Policy, Pool, Time }
-import ./protocol { Call, Effect, Envelope, Message, PartnerId }
+import ./postings { Postings, Seat }
+import ./protocol { Call, Effect, Envelope, Message, Node, PartnerId, WorkerId }
 import ./worker { Worker }
 
 // A worker's step happens at `near`, and `turn` swaps the two.
@@ -23,7 +26,7 @@ pub type Route {
   // The event of each call that the partner accepted in time.
   accepted: ProofOnly<List<Event>> = proof_only([]),
 }
-  claim is_home(@near, @far.policy, @partner) and is_home(@far, @near.policy, @partner)
+  claim @near.custodies.has(@partner) and @far.custodies.has(@partner)
   claim @near.id.pool != @far.id.pool
 
   // The partner is never served by both workers.
@@ -78,8 +81,8 @@ spec fn is_truthful(message: Message, published: [Event], stored_count: Int) -> 
   }
 }
 
-spec fn is_home(side: Worker, policy: Policy, partner: PartnerId) -> Bool {
-  side.custodies.has(partner) and side.id == protocol.home(partner, side.id.pool, policy)
+spec fn is_in_pool_of(node: Node, side: Worker) -> Bool {
+  node is :worker(id) and id.pool == side.id.pool
 }
 
 spec fn holds(side: Worker, partner: PartnerId) -> Bool {
@@ -93,15 +96,15 @@ spec fn is_passing(giver: Worker, taker: Worker, partner: PartnerId) -> Bool {
     and given.last_move == taken.last_move + 1
 }
 
-// Of all the handovers that were ever sent to `side`, it would take only the current one. And it's
-// sent a receipt only for a move that the other has taken.
+// Of all the handovers that were ever sent to `side`'s pool, it would take only the current one.
+// And it's sent a receipt only for a move that the other has taken.
 spec fn agrees(envelope: Envelope, side: Worker, other: Worker) -> Bool {
-  if envelope.to != :worker(side.id) { return true }
+  if not is_in_pool_of(envelope.to, side) { return true }
   here = side.custodies.get(envelope.partner) else return false
   there = other.custodies.get(envelope.partner) else return false
   match envelope.message {
     :receipt(move) => move <= there.last_move
-    :handover(handover) => envelope.from == :worker(other.id)
+    :handover(handover) => is_in_pool_of(envelope.from, other)
       and handover.move <= there.last_move
       and if handover.move > here.last_move {
         there.place is :leaving(latest) and identical(latest, handover)
@@ -129,15 +132,16 @@ pub fn Route.new(partner: PartnerId, partners: Size, policy: Policy) -> Route {
 
 pub fn Route.turn(edit self) { swap(edit @near, edit @far) }
 
-pub fn Route.act(edit self, now: Time) {
-  // Whatever it sends about the partner goes to the other worker.
+pub fn Route.act(edit self, postings: Postings, now: Time) {
+  // Whatever it sends about the partner goes to the worker that's posted in the other pool.
   claim every i in old @effects.size..@effects.size {
     if @effects[i] is :send(envelope) and envelope.partner == @partner {
-      envelope.to == :worker(@far.id)
+      envelope.to
+        == :worker(postings.worker(Seat { partner: @partner, pool: @far.id.pool }, @near.policy))
     }
   }
 
-  @near.act(@outbox.roster.postings, now, edit @effects)
+  @near.act(postings, now, edit @effects)
 }
 
 pub fn Route.hear_reply(edit self, call: Call, is_accepted: Bool, now: Time) {
@@ -153,6 +157,15 @@ pub fn Route.hear_reply(edit self, call: Call, is_accepted: Bool, now: Time) {
 
 pub fn Route.crash_and_restart(edit self, now: Time) { @near.restart(now) }
 
+// A takeover or a return, to any worker of the pool. The custody may lie on the shelf in between.
+pub fn Route.change_worker(edit self, take next: Worker, let_go_at: Time, now: Time) {
+  require next.id.pool == @near.id.pool, not next.custodies.has(@partner)
+
+  custody = @near.release(@partner, let_go_at) else return
+  next.adopt(@partner, custody, now)
+  @near = next
+}
+
 pub fn Route.deliver(edit self, which: Size, now: Time) {
   // An account that's taken over is the very one that the other worker gave up last.
   claim if not holds(old @near, @partner) and @near.custodies[@partner].place is :held(account) {
@@ -167,7 +180,7 @@ pub fn Route.deliver(edit self, which: Size, now: Time) {
   }
 
   some(:send(envelope)) = @effects.get(which) else return
-  if envelope.partner != @partner { return }
+  if envelope.partner != @partner or envelope.message is :order(_) { return }
   if envelope.to == :worker(@near.id) { @near.receive(envelope, now, edit @effects) }
 
   // The last event that's stored was published, so no more are stored than were published.
@@ -185,6 +198,17 @@ pub fn Route.offer(edit self, now: Time) { @outbox.act(now, edit @effects) }
 
 pub fn Route.crash_and_restart_outbox(edit self, now: Time) { @outbox.restart(now) }
 
+pub fn Route.hear_sign_of_life(edit self, from: WorkerId, now: Time) {
+  @outbox.hear_sign_of_life(from, now)
+}
+
+pub fn Route.check_for_silence(edit self, now: Time) { @outbox.check_for_silence(now) }
+
+pub fn Route.answer_order(edit self, from: WorkerId, order: Size, now: Time) {
+  answer = Envelope { from: :worker(from), to: :outbox, partner: @partner, message: :obeyed(order) }
+  @outbox.receive(answer, now)
+}
+
 pub fn Route.deliver_to_outbox(edit self, which: Size, now: Time) {
   if @effects.get(which) is some(:send(envelope)) and envelope.to == :outbox {
     @outbox.receive(envelope, now)
@@ -193,6 +217,14 @@ pub fn Route.deliver_to_outbox(edit self, which: Size, now: Time) {
 
 // The nodes have other partners too, about which anything at all may arrive.
 pub fn Route.enroll_another(edit self, other: PartnerId) { @near.enroll(other) }
+
+pub fn Route.release_another(edit self, other: PartnerId, now: Time) {
+  if other != @partner { _ = @near.release(other, now) }
+}
+
+pub fn Route.adopt_another(edit self, other: PartnerId, take custody: Custody, now: Time) {
+  @near.adopt(other, custody, now)
+}
 
 pub fn Route.hear_of_another(edit self, envelope: Envelope, now: Time) {
   if envelope.partner != @partner { @near.receive(envelope, now, edit @effects) }

@@ -121,14 +121,16 @@ fn World.new(scenario: Scenario) -> World {
   }
 
   for i, events in scenario.events { world.schedule(events.at_ms, :publish(i, events.count)) }
+  prove world.events_by(deadline) == due_events(scenario.events, deadline)
   for i, loss in scenario.losses { world.schedule(loss.at_ms, :lose(i)) }
   for crash in scenario.crashes {
+    invariant world.events_by(deadline) == due_events(scenario.events, deadline)
+
     world.schedule(crash.at_ms, :crash(crash.node))
     world.schedule(crash.end(), :restart(crash.node))
   }
 
-  for id in world.fleet.workers.keys() { world.start_signs(id) }
-  world.follow_roster()
+  world.start_all_signs()
   world
 }
 

@@ -7,11 +7,25 @@ fn turning_points(scenario: Scenario) -> List<Time> {
   (faults.flat_map(fault => [Int(fault.at_ms), fault.end()]) + [scenario.deadline()]).sorted()
 }
 
+fn World.start_all_signs(edit self) {
+  claim @adds_no_events(old self)
+
+  for id in @fleet.workers.keys() {
+    invariant @adds_no_events(old self)
+
+    @start_signs(id)
+  }
+
+  @follow_roster()
+}
+
 fn World.start_signs(edit self, id: WorkerId) {
   if @are_signs_on { @schedule_sign(id, @now) }
 }
 
 fn World.schedule_sign(edit self, id: WorkerId, time: Time) {
+  claim @adds_no_events(old self)
+
   @sign_at[id] = time
   @schedule(time, :send_sign(id))
 }
@@ -69,6 +83,8 @@ fn World.check_for_silence(edit self) {
 // Schedules the outbox's next check. It's woken only for a new order, so that signs of life don't
 // change the order in which the nodes act.
 fn World.follow_roster(edit self) {
+  claim @adds_no_events(old self)
+
   if @outbox.roster.check_at is some(time) and @check_at != time {
     @check_at = time
     @schedule(time, :check_for_silence)

@@ -62,6 +62,19 @@ pub fn Worker.enroll(edit self, partner: PartnerId) {
 // Returns none while a call may still be open. One that's saved as open after its timeout was cut
 // off by a crash.
 pub fn Worker.release(edit self, partner: PartnerId, now: Time) -> Custody? {
+  claim (result is none) == any call: Call {
+    call.partner == partner and (old self).is_awaiting(call, now)
+  }
+
+  claim if result is some(custody) {
+    not @custodies.has(partner)
+      and (old @custodies).get(partner) is some(before)
+      and is_passed_on(before, custody, pool_timeout(@id.pool, @policy))
+      and @keeps_others(old self, partner)
+  } else {
+    identical(self, old self)
+  }
+
   if @calls.get(partner) is some(call) and now <= call.deadline() { return none }
 
   var custody = @custodies.swap_remove(partner) else panic("a worker releases only what it has")
@@ -79,6 +92,10 @@ pub fn Worker.adopt(edit self, partner: PartnerId, take custody: Custody, now: T
     :leaving(handover) => not handover.account.is_in_call
     :elsewhere => true
   }
+
+  claim @custodies.get(partner) is some(kept) and identical(kept, old custody)
+  claim @keeps_others(old self, partner)
+  claim if @is_leaving(partner) { @resend_at[partner] == now }
 
   if custody.place is :leaving(_) { @resend_at[partner] = now }
   @custodies[partner] = custody
@@ -227,6 +244,12 @@ pub fn Worker.act(edit self, postings: Postings, now: Time, edit effects: List<E
     invariant @keeps_events(old self, none) and handovers.is_prefix_of(effects)
     invariant every i in old effects.size..effects.size {
       if effects[i] is :send(envelope) { @is_handing_over(envelope, postings) }
+    }
+
+    invariant every Worker.start_call(_, _, _) returned chosen {
+      if chosen is some(call) {
+        any i in old effects.size..effects.size { effects[i] is :call(made) and made == call }
+      }
     }
 
     call = @start_call(now, edit effects) else return

@@ -165,3 +165,20 @@ pub spec fn has_stored_from(before: Account, after: Account, offered: [Event]) -
 pub spec fn Worker.is_awaiting(self, call: Call, now: Time) -> Bool {
   @calls.get(call.partner) == call and now <= call.started + call.timeout_ms
 }
+
+// What a change of worker does to a custody: nothing, except to close a call that was cut off.
+pub spec fn is_passed_on(before: Custody, after: Custody, timeout_ms: Int) -> Bool {
+  :held(was) = before.place else return identical(after, before)
+  after.last_move == before.last_move
+    and after.place is :held(account)
+    and accounts.has_recovered(was, account, timeout_ms)
+}
+
+pub spec fn Worker.keeps_others(self, before: Worker, partner: PartnerId) -> Bool {
+  every other: PartnerId {
+    if other != partner {
+      identical(@custodies.get(other), before.custodies.get(other))
+        and @calls.get(other) == before.calls.get(other)
+    }
+  }
+}
