@@ -21,22 +21,78 @@ pub type Fleet {
   pub readonly postings: Postings = Postings.new(),     // The latest orders that have arrived.
   pub readonly pending: Map<Seat, Pending> = Map(),
 }
+  claim every id, member in @workers { member.id == id and member.policy == @policy }
+  claim every seat, waiting in @pending { waiting.from.pool == seat.pool }
+
+  // In each pool, at most one worker has a partner's custody, and none has while it's on the shelf.
+  claim every id, member in @workers {
+    every partner: PartnerId {
+      if member.custodies.has(partner) { @keeper(Seat { partner, pool: id.pool }) == id }
+    }
+  }
+
+  // No custody is ever dropped.
+  claim every method {
+    every seat: Seat {
+      if (old self).custody(seat) is not none { @custody(seat) is not none }
+    }
+  }
+
+spec fn Fleet.keeper(self, seat: Seat) -> WorkerId? {
+  waiting = @pending.get(seat) else return @postings.worker(seat, @policy)
+  if waiting.shelved is none { waiting.from } else { none }
+}
+
+spec fn Fleet.custody(self, seat: Seat) -> Custody? {
+  id = @keeper(seat) else return @pending.get(seat)?.shelved
+  (try @workers.get(id)).custodies.get(seat.partner)
+}
+
+spec fn Fleet.may_be_in_call(self, seat: Seat, now: Time) -> Bool {
+  @keeper(seat) is some(id) and @workers.get(id) is some(member) and any call: Call {
+    call.partner == seat.partner and member.is_awaiting(call, now)
+  }
+}
+
+// Whether each custody is as it was, wherever it now is, but for a call that a crash cut off.
+spec fn Fleet.has_passed_on(self, before: Fleet) -> Bool {
+  every seat: Seat {
+    if before.custody(seat) is some(was) {
+      @custody(seat) is some(kept)
+        and (identical(kept, was) or worker.is_passed_on(was, kept, @policy.timeout_ms(seat.pool)))
+    }
+  }
+}
 
 pub fn Fleet.new(partners: Size, policy: Policy) -> Fleet {
   var workers = Map<WorkerId, Worker>()
   for pool in Pool.all {
+    invariant are_at_home(workers, policy)
+
     count = policy.workers(pool)
     for number in 1..=if policy.takeover_ms is none { min(count, partners) } else { count } {
+      invariant are_at_home(workers, policy)
+
       id = WorkerId { pool, number }
       workers[id] = Worker.new(id, policy)
     }
 
     for partner in 0..partners {
+      invariant are_at_home(workers, policy)
+
       workers[protocol.home(partner, pool, policy)].enroll(partner)
     }
   }
 
   Fleet { policy, workers }
+}
+
+spec fn are_at_home(workers: Map<WorkerId, Worker>, policy: Policy) -> Bool {
+  every id, member in workers {
+    member.id == id and member.policy == policy and every partner: PartnerId {
+      if member.custodies.has(partner) { protocol.home(partner, id.pool, policy) == id }
+    }
+  }
 }
 
 // Returns any other worker that has lost a partner by this, and so has fewer timers.
@@ -87,6 +143,13 @@ fn Fleet.obey(
   now: Time,
   edit effects: List<Effect>,
 ) -> WorkerId? {
+  claim @has_passed_on(old self)
+
+  // Only a newer order or a call that may be open stops the worker from getting the custody.
+  claim (old self).may_be_in_call(Seat { partner, pool: id.pool }, now)
+    or order < (old @postings).order(Seat { partner, pool: id.pool })
+    or @keeper(Seat { partner, pool: id.pool }) == id
+
   seat = Seat { partner, pool: id.pool }
   if order < @postings.order(seat) { return none }
   if not @pending.has(seat) {
@@ -119,6 +182,8 @@ fn Fleet.obey(
 // Lets go of each partner that another worker is waiting for, unless its call is still open. That
 // worker is reminded of its order, so that it needn't wait for the outbox's next repeat.
 fn Fleet.shelve(edit self, id: WorkerId, now: Time, edit effects: List<Effect>) {
+  claim @has_passed_on(old self)
+
   for seat in @pending.keys() {
     if @pending[seat].from != id or @pending[seat].shelved is not none { continue }
     custody = @workers[id].release(seat.partner, now) else continue

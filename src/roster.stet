@@ -24,6 +24,25 @@ pub type Roster {
   pub readonly order_count: Size = 0,              // How many orders it has given in all.
   pub readonly check_at: Time? = none,
 }
+  // A partner is away from home only if that worker went silent, and hasn't had its partners back.
+  claim every seat, posting in @postings.latest { @may_post(seat, posting.worker_number) }
+
+  // Only a check finds a worker silent.
+  claim every method except [check] {
+    every id, watch in @watches {
+      (old @watches).get(id) is some(was)
+        and (if was.presence == :present { watch.presence == :present })
+        and if watch.presence == :silent { was.presence == :silent }
+    }
+  }
+
+spec fn Roster.may_post(self, seat: Seat, worker_number: Int) -> Bool {
+  home = protocol.home(seat.partner, seat.pool, @policy)
+  seat.partner < @partners
+    and if worker_number != home.number {
+      @watches.get(home) is some(watch) and watch.presence != :present
+    }
+}
 
 pub fn Roster.new(partners: Size, policy: Policy) -> Roster {
   var watches = Map<WorkerId, Watch>()
@@ -47,13 +66,30 @@ pub fn Roster.hear(edit self, id: WorkerId, now: Time) {
 }
 
 pub fn Roster.hear_sign_of_life(edit self, id: WorkerId, now: Time) {
+  // The worker's own partners are sent home just when it has been back for `takeover_ms`.
+  claim every seat: Seat {
+    is_due = (old @watches).get(id)?.presence is some(:back(since))
+      and @policy.takeover_ms is some(ms)
+      and now >= since + ms
+    is_own = protocol.home(seat.partner, seat.pool, @policy) == id
+    @postings.worker(seat, @policy)
+      == if is_due and is_own { id } else { (old @postings).worker(seat, @policy) }
+  }
+
   takeover_ms = @policy.takeover_ms else panic("signs of life are sent only with takeover_ms")
   @hear(id, now)
   :back(since) = @watches[id].presence else return
   if now - since < takeover_ms { return }
 
-  for partner in id.number - 1..@partners by @policy.workers(id.pool) {
+  for partner in 0..@partners {
+    invariant every seat: Seat {
+      is_done = seat.partner < partner and protocol.home(seat.partner, seat.pool, @policy) == id
+      @postings.worker(seat, @policy)
+        == if is_done { id } else { (old @postings).worker(seat, @policy) }
+    }
+
     seat = Seat { partner, pool: id.pool }
+    if protocol.home(partner, id.pool, @policy) != id { continue }
     if @postings.worker(seat, @policy) != id { @post(seat, id.number, now) }
   }
 
@@ -62,6 +98,19 @@ pub fn Roster.hear_sign_of_life(edit self, id: WorkerId, now: Time) {
 
 // Finds the workers that have gone silent, and deals out the partners of all that are.
 pub fn Roster.check(edit self, now: Time) {
+  // A worker goes silent just when it hasn't been heard for `takeover_ms`.
+  claim every id, was in old @watches {
+    is_overdue = @policy.takeover_ms is some(ms) and now >= was.heard_at + ms
+    @watches.get(id) is some(watch)
+      and watch.presence == if is_overdue { :silent } else { was.presence }
+  }
+
+  // A partner is only taken from a worker that's silent, and given to one that isn't.
+  claim @has_dealt(old @postings)
+
+  // None is left with a silent worker while another of that pool isn't silent.
+  claim if @policy.takeover_ms is not none { @is_dealt(:fast) and @is_dealt(:slow) }
+
   takeover_ms = @policy.takeover_ms else return
   @check_at = none
   for _, edit watch in @watches {
@@ -72,21 +121,47 @@ pub fn Roster.check(edit self, now: Time) {
     }
   }
 
-  for pool in Pool.all { @deal(pool, now) }
+  @deal(:fast, now)
+  @deal(:slow, now)
+}
+
+spec fn Roster.has_dealt(self, before: Postings) -> Bool {
+  every seat: Seat {
+    (from, to) = (before.worker(seat, @policy), @postings.worker(seat, @policy))
+    from == to or (@is_silent(from) and not @is_silent(to) and to.pool == from.pool)
+  }
+}
+
+// Whether no partner's worker is silent, or else all of the pool's are.
+spec fn Roster.is_dealt(self, pool: Pool) -> Bool {
+  (every number in 1..=@policy.workers(pool) { @is_silent(WorkerId { pool, number }) })
+    or every partner in 0..@partners {
+      not @is_silent(@postings.worker(Seat { partner, pool }, @policy))
+    }
 }
 
 fn Roster.is_silent(self, id: WorkerId) -> Bool { @watches.get(id)?.presence == :silent }
 
 fn Roster.deal(edit self, pool: Pool, now: Time) {
+  claim @has_dealt(old @postings) and @is_dealt(pool)
+  claim identical(@watches, old @watches) and @policy == old @policy and @partners == old @partners
+
   var stand_ins = List<Int>()
   for number in 1..=@policy.workers(pool) {
     if not @is_silent(WorkerId { pool, number }) { stand_ins.push(number) }
   }
 
-  if stand_ins.is_empty() or stand_ins.size == @policy.workers(pool) { return }
+  if stand_ins.is_empty() or not @watches.any((_, watch) => watch.presence == :silent) { return }
 
   var dealt = Map<WorkerId, Size>()  // How many of each silent worker's partners.
   for partner in 0..@partners {
+    invariant identical(@watches, old @watches) and @policy == old @policy
+    invariant every number in stand_ins { not @is_silent(WorkerId { pool, number }) }
+    invariant @has_dealt(old @postings)
+    invariant every done in 0..partner {
+      not @is_silent(@postings.worker(Seat { partner: done, pool }, @policy))
+    }
+
     seat = Seat { partner, pool }
     from = @postings.worker(seat, @policy)
     if not @is_silent(from) { continue }
@@ -97,6 +172,17 @@ fn Roster.deal(edit self, pool: Pool, now: Time) {
 }
 
 fn Roster.post(edit self, seat: Seat, worker_number: Int, now: Time) {
+  proved require @may_post(seat, worker_number)
+  claim identical(@watches, old @watches) and @policy == old @policy and @partners == old @partners
+  claim every other: Seat {
+    @postings.worker(other, @policy)
+      == if other == seat {
+        WorkerId { pool: seat.pool, number: worker_number }
+      } else {
+        (old @postings).worker(other, @policy)
+      }
+  }
+
   @postings.post(seat, worker_number, @postings.order(seat) + 1)
   @order_at[seat] = now
   @order_count += 1
