@@ -5,6 +5,8 @@ import ./drawn { Delays, random_scenario, with_delays, with_takeover }
 
 const outage: [u8] = embed "../examples/outage.json"
 const outage_report: [u8] = embed "../examples/outage.txt"
+const takeover: [u8] = embed "../examples/takeover.json"
+const takeover_report: [u8] = embed "../examples/takeover.txt"
 
 // The partner stalls, and its handover never arrives.
 const stuck = """
@@ -28,6 +30,13 @@ test "the example's report, which only a new seed changes" with scenarios {
     expect run_command("outage.json") == expected
     expect run_command("--seed 1", input: outage.utf8_lossy()) == expected
     expect run_command("outage.json --seed 2").stdout != expected.stdout
+  })
+}
+
+test "the report of the example with a stand-in" with scenarios {
+  with_tool(() => {
+    expect run_command("", input: takeover.utf8_lossy())
+      == CommandResult { stdout: takeover_report.utf8_lossy() }
   })
 }
 
