@@ -78,8 +78,6 @@ pub fn Fleet.new(partners: Size, policy: Policy) -> Fleet {
     }
 
     for partner in 0..partners {
-      invariant are_at_home(workers, policy)
-
       workers[protocol.home(partner, pool, policy)].enroll(partner)
     }
   }

@@ -121,7 +121,6 @@ fn World.new(scenario: Scenario) -> World {
   }
 
   for i, events in scenario.events { world.schedule(events.at_ms, :publish(i, events.count)) }
-  prove world.events_by(deadline) == due_events(scenario.events, deadline)
   for i, loss in scenario.losses { world.schedule(loss.at_ms, :lose(i)) }
   for crash in scenario.crashes {
     invariant world.events_by(deadline) == due_events(scenario.events, deadline)

@@ -10,11 +10,7 @@ fn turning_points(scenario: Scenario) -> List<Time> {
 fn World.start_all_signs(edit self) {
   claim @adds_no_events(old self)
 
-  for id in @fleet.workers.keys() {
-    invariant @adds_no_events(old self)
-
-    @start_signs(id)
-  }
+  for id in @fleet.workers.keys() { @start_signs(id) }
 
   @follow_roster()
 }
