@@ -89,7 +89,8 @@ All are about `takeover_ms`. Each says what the program does today.
 
 ## Other rules, with `takeover_ms`
 - Any message from a worker counts as hearing from it, and can end its silence. One that arrives at
-  the very limit is in time. Only a sign of life starts a return.
+  the very limit is in time, unless it answers what the outbox sent in that same millisecond. Only a
+  sign of life starts a return.
 - After the outbox restarts, nobody is silent for `takeover_ms`. Its earlier orders still stand. For
   a worker that was silent before, the wait for a return counts from when it's next heard.
 - Each silent worker's deal starts from the lowest number. Workers that go silent in the same
