@@ -1,13 +1,11 @@
 # Notes
 
 ## Open questions
-All are about `takeover_ms`. Each says what the program does today.
-1. Should a run go on until every partner is home? It doesn't. Only a sign of life starts a return,
-   and those aren't work left, so a run can end with a partner at its stand-in.
-2. Does a silent worker's partner that's in the other pool take a turn in the deal? It does. If it
-   enters the pool before that worker's partners return, it goes to the stand-in that it was dealt.
-3. Should a takeover be called off if the worker is heard again before it's carried out? It isn't.
-   So after the outbox itself has been cut off, partners may move though their workers were well.
+1. Should a partner's `timeout_ms` let it hold a fast sender for longer than `fast_timeout_ms`? It
+   doesn't. The ticket puts it "in place of the usual timeout", but doesn't name rule 9, which keeps
+   a stalled app from holding up healthy ones. So a longer timeout applies only in the slow pool. By
+   default, an app that takes 12 s and has a `timeout_ms` of 15000 times out three times in the fast
+   pool, and then gets its events in the slow one.
 
 ## Rules that must always hold
 1. A slow partner never takes a sender that's reserved for healthy ones.
@@ -23,7 +21,7 @@ All are about `takeover_ms`. Each says what the program does today.
 8. Among equal shares, nobody is served ahead of a partner that has been ready longer and could use
    that sender.
 9. A partner is slow from the reply that earns its last allowed strike. Until then it uses one fast
-   sender at a time, for no longer than the fast timeout.
+   sender at a time, for no longer than the fast timeout, whatever its `timeout_ms`.
 10. Trials run in the slow pool. A trial waits for a cooldown, ends at the first bad reply, and may
     use only a set number of a worker's senders.
 11. A crash loses a worker's calls and timers, and it comes back with what it saved, less any
@@ -31,14 +29,16 @@ All are about `takeover_ms`. Each says what the program does today.
 12. No event is given up on. It's retried until the run ends, and the events behind it wait.
 13. A call that a crash cuts off never adds to its partner's used share, in either pool and however
     long the worker is down, unless the partner's call before it was cut off too. Then it always
-    uses its whole timeout.
+    uses the whole timeout that it was given.
 14. No run has more than 5,000,000 events.
-15. A partner never has two calls open. It changes worker only once its call has ended or that
-    call's timeout has passed. A call that a crash cut off counts only once.
+15. A partner never has two calls open. It changes worker only once its call has ended or the
+    timeout that the call was given has passed. A call that a crash cut off counts only once.
 16. A takeover or a return changes nothing about a partner's lane, backlog, retry count, used share,
     wait, strikes, run, cooldown or trial. No limit on senders or trials grows for it.
 17. A worker only ever stands in for one of its own pool that went silent.
 18. A fault may delay a takeover or a return, but never strands a partner.
+19. No call stays open longer than its partner's `timeout_ms`, which stays with the partner through
+    moves, crashes and takeovers.
 
 ## Other rules
 - Partners are dealt out in turn to each pool's workers, in the order listed, and those two workers
@@ -47,8 +47,9 @@ All are about `takeover_ms`. Each says what the program does today.
   call then times out, so every attempt after the first counts as a repeat.
 - Used share is how far a partner's sending time is ahead of the least served busy partner's on its
   worker. It's worked out as each call starts, and the busy partners are those that are then in a
-  call. The one that's called counts as at most one timeout ahead, so that's all that the others
-  can save up against it by being idle.
+  call. The one that's called counts as at most one timeout of the pool ahead, whatever its own
+  `timeout_ms`, so that's all that the others can save up against it by being idle.
+- A call that ends adds its whole length to the used share, even if it outlasts the pool's timeout.
 - A partner is ready from the moment that it has an event at its worker, no open call and no retry
   left to wait for. Time with nothing to send doesn't count.
 - A wait isn't restarted by further or repeated events, a move, a crash or waiting for a trial
@@ -60,7 +61,7 @@ All are about `takeover_ms`. Each says what the program does today.
 - A call that a crash cuts off is an attempt. It's no strike, but the run of timely replies starts
   again. The report's pool time counts it up to the crash.
 - Timely replies from before a trial don't count toward it. Trials are real deliveries, with the
-  slow timeout, so a partner with no events stays where it is.
+  same timeout as the partner's other slow calls, so a partner with no events stays where it is.
 - A partner that's due a trial goes on with ordinary slow calls until a trial sender is free. One
   that's already on trial waits for one.
 - Partners that are due a trial don't queue for one. A trial begins for whichever of them is next
@@ -95,6 +96,11 @@ All are about `takeover_ms`. Each says what the program does today.
   a worker that was silent before, the wait for a return counts from when it's next heard.
 - Each silent worker's deal starts from the lowest number. Workers that go silent in the same
   millisecond get none of each other's partners.
+- A silent worker's partner that's in the other pool takes a turn in the deal. If it enters the pool
+  before that worker's partners return, it goes to the stand-in that it was dealt.
+- A takeover isn't called off if the worker is heard again before it's carried out. So after the
+  outbox itself has been cut off, partners may move though their workers were well.
+- Signs of life aren't work left, so a run may end with a partner at its stand-in.
 - A worker that's heard again can stand in at once, before its own partners return. If it's dealt
   one of its own, that partner `went_home`.
 - The outbox sends the new worker an order for each partner, and repeats it every `resend_ms` until
