@@ -154,6 +154,36 @@ test "takeover_ms is refused outside its limits, by name" with scenarios {
   })
 }
 
+fn with_timeout(timeout: Str, settings: Str = "") -> Text {
+  with_settings(settings).replace(`"script"`, "\"timeout_ms\": {timeout}, \"script\"")
+}
+
+test "timeout_ms is refused outside its limits, by name" with scenarios {
+  input = each(
+    with_timeout("499"),
+    with_timeout("0"),
+    with_timeout("1000000000001"),
+    with_timeout("99999999999999999999"),
+    with_timeout("500.5"),
+    with_timeout(`"500"`),
+    with_timeout("0", `"timely_ms": 0`),
+    with_timeout("500", `"timely_ms": 501`),
+  )
+  with_tool(() => {
+    result = run_command("", input: input)
+    expect (result.exit_code, result.stdout) == (1, "")
+    expect result.stderr.contains("partners[0].timeout_ms")
+  })
+}
+
+test "timeout_ms is allowed at its limits" with scenarios {
+  input =
+    each(with_timeout("500"), with_timeout("1000000000000"), with_timeout("50", `"timely_ms": 50`))
+  with_tool(() => {
+    expect run_command("", input: input).stdout.starts_with("After 0.051s: 1 of 1")
+  })
+}
+
 // The partner is in a call when it's sent home.
 const stand_in = """
   \{

@@ -1,7 +1,7 @@
 // What the user provides: partners, events, settings and faults, as JSON.
 import json { Json }
 import ./network { Conditions, Outage }
-import ./policy { Count, Millis, Policy, Time, max_millis }
+import ./policy { Count, Millis, Period, Policy, Time, max_millis }
 import ./protocol { MessageKind, Node, PartnerId }
 import ./scripts { Script }
 
@@ -10,7 +10,7 @@ const max_events = 5_000_000  // In one run, which keeps them all in memory.
 
 pub type Name = Text where not it.is_blank(), "can't be blank"
 
-pub data Partner { name: Name, script: Script }
+pub data Partner { name: Name, script: Script, timeout_ms: Period? = none }
 
 // One change to an invoice, or a series of them.
 pub data Events {
@@ -53,6 +53,7 @@ pub fn parse(source: [u8]) -> Scenario {
   ids = scenario.partner_ids()
   for id, partner in scenario.partners {
     if ids[partner.name] != id { fail invalid("partners[{id}]", "the name is used twice") }
+    check_timeout(partner, scenario.policy, "partners[{id}].timeout_ms")
   }
 
   for i, events in scenario.events { check_partner(ids, events.partner, "events[{i}]") }
@@ -99,6 +100,15 @@ pub spec fn due_from(at_ms: Int, count: Int, every_ms: Int, deadline: Int) -> In
 
   if count <= 0 or at_ms > deadline { return 0 }
   1 + due_from(at_ms + every_ms, count - 1, every_ms, deadline)
+}
+
+// A call mustn't be given up while its reply could still be timely.
+fn check_timeout(partner: Partner, policy: Policy, path: Str) {
+  claim fails == (partner.timeout_ms is some(ms) and ms < policy.timely_ms)
+
+  if partner.timeout_ms is some(ms) and ms < policy.timely_ms {
+    fail invalid(path, "must be at least {policy.timely_ms}, which is timely_ms")
+  }
 }
 
 // A worker mustn't go silent for a slow network, or for one lost sign of life.
