@@ -2,12 +2,13 @@
 // whole.
 import ./backlogs { Backlog }
 import ./lanes { Outcome, Standing }
-import ./policy { Millis, Policy, Time }
+import ./policy { Period, Policy, Time }
 
 // Each partner's events are numbered from 1.
 pub data Event { number: Size, invoice: Text }
 
 pub type Account {
+  pub readonly own_timeout_ms: Period?,
   pub readonly backlog: Backlog = Backlog.new(),
   pub readonly delivered: Size = 0,  // How many events the partner has accepted.
   pub readonly attempts: Size = 0,   // Calls made so far with the first event of the backlog.
@@ -31,10 +32,28 @@ pub type Account {
   claim every method except [begin_call] { @used_share <= old @used_share }
   claim every method except [end_call, recover] { @was_cut_off == old @was_cut_off }
 
-pub fn Account.new() -> Account {
+pub fn Account.new(own_timeout_ms: Period?) -> Account {
   claim result.standing.lane == :fast and not result.is_in_call and not result.was_cut_off
 
-  Account {}
+  Account { own_timeout_ms }
+}
+
+// How long a call to this partner may last. Its own timeout can't lengthen a call in the fast pool,
+// where a stalled app would keep the sender from healthy ones.
+pub fn Account.timeout_ms(self, policy: Policy) -> Period {
+  pool = @standing.lane.pool
+  own = @own_timeout_ms else return policy.timeout_ms(pool)
+  if pool == :fast { min(own, policy.fast_timeout_ms) } else { own }
+}
+
+// The same rule, for claims.
+pub spec fn given_timeout(account: Account, policy: Policy) -> Int {
+  match (account.standing.lane, account.own_timeout_ms) {
+    (:fast, some(own)) if own < policy.fast_timeout_ms => own
+    (:fast, _) => policy.fast_timeout_ms
+    (_, some(own)) => own
+    (_, none) => policy.slow_timeout_ms
+  }
 }
 
 // The number of the last event that this account has been given.
@@ -77,38 +96,31 @@ pub fn Account.forgive(edit self, ms: Int) {
 
 // Returns the event to send. The attempt and its whole timeout are counted before the call goes
 // out, so that a crash can't erase them. `end_call` or `recover` gives back what wasn't used.
-pub fn Account.begin_call(edit self, timeout_ms: Millis) -> Event {
+pub fn Account.begin_call(edit self, policy: Policy) -> Event {
   require @is_waiting()
 
   // Only a call adds to a share, so no partner can run up a debt that would shut it out later.
-  proved require @used_share <= timeout_ms
+  proved require @used_share <= policy.timeout_ms(@standing.lane.pool)
 
   // So until an event is accepted, every call repeats its number.
   claim result.number == @delivered + 1 and result == @backlog.events[0]
   claim identical(self, Account {
     ..old self,
     attempts: old @attempts + 1,
-    used_share: old @used_share + timeout_ms,
+    used_share: old @used_share + given_timeout(old self, policy),
     is_in_call: true,
   })
 
   @attempts += 1
-  @used_share += timeout_ms
+  @used_share += @timeout_ms(policy)
   @is_in_call = true
   @backlog.first()
 }
 
-pub fn Account.end_call(
-  edit self,
-  outcome: Outcome,
-  took_ms: Int,
-  timeout_ms: Millis,
-  policy: Policy,
-  now: Time,
-) {
-  require @is_in_call, 0 <= took_ms <= timeout_ms
+pub fn Account.end_call(edit self, outcome: Outcome, took_ms: Int, policy: Policy, now: Time) {
+  require @is_in_call, 0 <= took_ms <= @timeout_ms(policy)
   claim not @is_in_call and not @was_cut_off
-  claim has_counted(old self, self, outcome, took_ms, timeout_ms, policy)
+  claim has_counted(old self, self, outcome, took_ms, given_timeout(old self, policy), policy)
 
   // An event leaves the backlog only when the partner has accepted it.
   claim @stored() == old @stored()
@@ -123,7 +135,7 @@ pub fn Account.end_call(
   // The next wait begins at once, or when the retry is due.
   claim @ready_at == if outcome == :accepted { now } else { now + policy.retry_delay(@attempts) }
 
-  @forgive(timeout_ms - took_ms)
+  @forgive(@timeout_ms(policy) - took_ms)
   @standing.record(outcome, took_ms, policy, now)
   @is_in_call = false
   @was_cut_off = false
@@ -155,19 +167,20 @@ pub spec fn has_counted(
 // Closes the call, if any, that a crash cut off. Its event will be sent again. The call uses none
 // of the partner's share, unless the one before was cut off too: a stalled partner could otherwise
 // keep a sender for free on a worker that keeps crashing.
-pub fn Account.recover(edit self, timeout_ms: Millis) {
-  claim has_recovered(old self, self, timeout_ms)
+pub fn Account.recover(edit self, policy: Policy) {
+  claim has_recovered(old self, self, policy)
 
   if not @is_in_call { return }
-  if not @was_cut_off { @forgive(timeout_ms) }
+  if not @was_cut_off { @forgive(@timeout_ms(policy)) }
   @standing.record_unheard()
   @is_in_call = false
   @was_cut_off = true
 }
 
 // What a crash does to an account. It changes nothing unless a call was open.
-pub spec fn has_recovered(before: Account, after: Account, timeout_ms: Int) -> Bool {
+pub spec fn has_recovered(before: Account, after: Account, policy: Policy) -> Bool {
   if not before.is_in_call { return identical(after, before) }
+  timeout_ms = given_timeout(before, policy)
   used_ms = if before.was_cut_off { timeout_ms } else { 0 }
   after.used_share == max(before.used_share - timeout_ms + used_ms, 0)
     and after.was_cut_off
@@ -182,18 +195,18 @@ pub spec fn has_recovered(before: Account, after: Account, timeout_ms: Int) -> B
 }
 
 // Follows a call from its start to a crash, for the claims' sake. The program doesn't run this.
-pub fn share_after_cut_off(account: Account, timeout_ms: Millis, caught_up_ms: Int) -> Int {
-  require account.used_share <= timeout_ms
+pub fn share_after_cut_off(account: Account, policy: Policy, caught_up_ms: Int) -> Int {
+  require account.used_share <= policy.timeout_ms(account.standing.lane.pool)
 
   // The partner is left as if it hadn't been called, unless its call before was cut off too.
   claim if not account.was_cut_off { result == max(account.used_share - caught_up_ms, 0) }
   claim if account.was_cut_off {
-    result == max(account.used_share + timeout_ms - caught_up_ms, 0)
+    result == max(account.used_share + given_timeout(account, policy) - caught_up_ms, 0)
   }
 
   var called = copy account
-  _ = called.begin_call(timeout_ms)
+  _ = called.begin_call(policy)
   called.forgive(caught_up_ms)
-  called.recover(timeout_ms)
+  called.recover(policy)
   called.used_share
 }

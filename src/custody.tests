@@ -1,7 +1,8 @@
 import ./accounts { Event }
+import ./policy { Policy }
 
 fn holding_one_event() -> Custody {
-  var account = Account.new()
+  var account = Account.new(none)
   account.store(Event { number: 1, invoice: "INV-1" }, 0)
   Custody.holding(account)
 }
@@ -26,7 +27,7 @@ test "a repeated handover doesn't undo the work done since" {
   var fast = holding_one_event(), slow = Custody.empty()
   handover = fast.depart()
   expect slow.take_over(handover)
-  if edit slow.account() is some(account) { _ = account.begin_call(100) }
+  if edit slow.account() is some(account) { _ = account.begin_call(Policy {}) }
   expect not slow.take_over(handover)
   expect slow.account()?.attempts == 1
 }

@@ -9,7 +9,7 @@
 import ./accounts { Account, Event }
 import ./custody { Custody }
 import ./outbox { Outbox }
-import ./policy { Policy, Pool, Time }
+import ./policy { Period, Policy, Pool, Time }
 import ./postings { Postings, Seat }
 import ./protocol { Call, Effect, Envelope, Message, Node, PartnerId, WorkerId }
 import ./worker { Worker }
@@ -113,20 +113,25 @@ spec fn agrees(envelope: Envelope, side: Worker, other: Worker) -> Bool {
   }
 }
 
-fn home_of(partner: PartnerId, pool: Pool, policy: Policy) -> Worker {
+fn home_of(partner: PartnerId, own_timeout_ms: Period?, pool: Pool, policy: Policy) -> Worker {
   var home = Worker.new(protocol.home(partner, pool, policy), policy)
-  home.enroll(partner)
+  home.enroll(partner, own_timeout_ms)
   home
 }
 
-pub fn Route.new(partner: PartnerId, partners: Size, policy: Policy) -> Route {
+pub fn Route.new(
+  partner: PartnerId,
+  own_timeout_ms: Period?,
+  partners: Size,
+  policy: Policy,
+) -> Route {
   require partner < partners
 
   Route {
     partner,
     outbox: Outbox.new(partners, policy),
-    near: home_of(partner, :fast, policy),
-    far: home_of(partner, :slow, policy),
+    near: home_of(partner, own_timeout_ms, :fast, policy),
+    far: home_of(partner, own_timeout_ms, :slow, policy),
   }
 }
 
@@ -216,7 +221,9 @@ pub fn Route.deliver_to_outbox(edit self, which: Size, now: Time) {
 }
 
 // The nodes have other partners too, about which anything at all may arrive.
-pub fn Route.enroll_another(edit self, other: PartnerId) { @near.enroll(other) }
+pub fn Route.enroll_another(edit self, other: PartnerId, own_timeout_ms: Period?) {
+  @near.enroll(other, own_timeout_ms)
+}
 
 pub fn Route.release_another(edit self, other: PartnerId, now: Time) {
   if other != @partner { _ = @near.release(other, now) }

@@ -36,7 +36,7 @@ fn Route.take_random_step(edit self, now: Time, edit rng: random.Rng) {
 }
 
 test "a route delivers every event, whatever the order of its steps" (seed: Int) {
-  var route = Route.new(1, 2, restless), rng = random.new(seed)
+  var route = Route.new(1, none, 2, restless), rng = random.new(seed)
   for now in 0..100_000 {
     route.take_random_step(10 * now, edit rng)
     if route.near.account(1)?.delivered == 10 { break }

@@ -7,7 +7,7 @@
 //
 // No rule here asks whether another worker is up. Each method is one step of one worker.
 import ./custody { Custody }
-import ./policy { Policy, Pool, Time }
+import ./policy { Period, Policy, Pool, Time }
 import ./postings { Postings, Seat }
 import ./protocol { Call, Effect, Envelope, Message, Node, PartnerId, Transfer, WorkerId }
 import ./worker { Worker }
@@ -59,12 +59,14 @@ spec fn Fleet.has_passed_on(self, before: Fleet) -> Bool {
   every seat: Seat {
     if before.custody(seat) is some(was) {
       @custody(seat) is some(kept)
-        and (identical(kept, was) or worker.is_passed_on(was, kept, @policy.timeout_ms(seat.pool)))
+        and (identical(kept, was) or worker.is_passed_on(was, kept, @policy))
     }
   }
 }
 
-pub fn Fleet.new(partners: Size, policy: Policy) -> Fleet {
+// `own_timeouts` has an entry for each partner.
+pub fn Fleet.new(own_timeouts: [Period?], policy: Policy) -> Fleet {
+  partners = own_timeouts.size
   var workers = Map<WorkerId, Worker>()
   for pool in Pool.all {
     invariant are_at_home(workers, policy)
@@ -77,8 +79,8 @@ pub fn Fleet.new(partners: Size, policy: Policy) -> Fleet {
       workers[id] = Worker.new(id, policy)
     }
 
-    for partner in 0..partners {
-      workers[protocol.home(partner, pool, policy)].enroll(partner)
+    for partner, own_timeout_ms in own_timeouts {
+      workers[protocol.home(partner, pool, policy)].enroll(partner, own_timeout_ms)
     }
   }
 

@@ -28,7 +28,7 @@ const two_events: List<Event> = [Event { number: 1, invoice: "" }, Event { numbe
 
 // fast-1 has one partner, with two events.
 fn three_workers() -> Fleet {
-  var fleet = Fleet.new(1, Policy { fast_workers: 3, takeover_ms: 1_000 })
+  var fleet = Fleet.new([none], Policy { fast_workers: 3, takeover_ms: 1_000 })
   _ = fleet.tell(1, :events(Frozen.of(two_events)), 0)
   fleet
 }

@@ -112,7 +112,7 @@ fn World.new(scenario: Scenario) -> World {
     scenario,
     ids: scenario.partner_ids(),
     outbox: Outbox.new(scenario.partners.size, policy),
-    fleet: Fleet.new(scenario.partners.size, policy),
+    fleet: Fleet.new(scenario.partners.map(partner => partner.timeout_ms), policy),
     apps: scenario.partners.map(partner => App.new(partner.script)),
     network: Network.new(scenario.network),
     script_left: scenario.events.size + scenario.crashes.count(crash => crash.at_ms <= deadline),

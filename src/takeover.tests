@@ -11,7 +11,7 @@ import ./simulation
 
 fn node(name: Str) -> Node { Node.read(name) else panic("it's a node's name") }
 
-fn outage(name: Str, at_ms: Int, for_ms: Int) -> Outage {
+pub fn outage(name: Str, at_ms: Int, for_ms: Int) -> Outage {
   Outage { node: node(name), at_ms, for_ms }
 }
 
@@ -25,23 +25,23 @@ fn scene(names: [Str], reply: Reply, count: Int, every_ms: Int = 0) -> Scenario 
   }
 }
 
-fn report_of(scenario: Scenario) -> Report { Report(scenario, simulation.run(scenario)) }
+pub fn report_of(scenario: Scenario) -> Report { Report(scenario, simulation.run(scenario)) }
 
-fn calls(partner: PartnerReport) -> List<Notification> {
+pub fn calls(partner: PartnerReport) -> List<Notification> {
   partner.events.flat_map(event => event.notifications)
 }
 
 // Each entry after the first, as its reason, its lane and its two workers.
-fn history(partner: PartnerReport) -> List<Text> {
+pub fn history(partner: PartnerReport) -> List<Text> {
   partner.lanes[1..].map(change => {
     to = change.arrival?.worker.text() else "-"
     "{change.reason.name} {change.lane.name} {change.worker} {to}"
   })
 }
 
-fn arrival(change: LaneChange) -> Arrival { change.arrival else panic("the move is over") }
+pub fn arrival(change: LaneChange) -> Arrival { change.arrival else panic("the move is over") }
 
-fn is_sent(call: Notification, worker: Str, from_ms: Int, to_ms: Int) -> Bool {
+pub fn is_sent(call: Notification, worker: Str, from_ms: Int, to_ms: Int) -> Bool {
   call.worker == node(worker) and from_ms <= call.at_ms <= to_ms
 }
 

@@ -8,7 +8,7 @@ part worker_terms
 import ./accounts { Account, Event }
 import ./custody { Custody, Handover }
 import ./lanes { Lane, Outcome }
-import ./policy { Policy, Pool, Time }
+import ./policy { Period, Policy, Pool, Time }
 import ./postings { Postings, Seat }
 import ./protocol { Call, Carried, Effect, Envelope, Message, Node, PartnerId, WorkerId }
 
@@ -31,9 +31,9 @@ pub type Worker {
       and account.is_in_call
       and account.backlog.events.get(0) == call.event
       and account.standing.lane == call.lane
+      and call.timeout_ms == accounts.given_timeout(account, @policy)
   }
   claim every _, call in @calls { (@id.pool == :fast) == (call.lane == :fast) }
-  claim every _, call in @calls { call.timeout_ms == pool_timeout(@id.pool, @policy) }
   claim @calls.size <= if @id.pool == :fast { @policy.fast_senders } else { @policy.slow_senders }
   claim @calls.values().count(call => call.lane == :trial) <= @policy.trial_senders
 
@@ -51,10 +51,15 @@ pub type Worker {
 pub fn Worker.new(id: WorkerId, policy: Policy) -> Worker { Worker { id, policy } }
 
 // Makes this worker the partner's home in its pool. A partner starts in the fast one.
-pub fn Worker.enroll(edit self, partner: PartnerId) {
+pub fn Worker.enroll(edit self, partner: PartnerId, own_timeout_ms: Period?) {
   require not @custodies.has(partner)
 
-  custody = if @id.pool == :fast { Custody.holding(Account.new()) } else { Custody.empty() }
+  custody = if @id.pool == :fast {
+    Custody.holding(Account.new(own_timeout_ms))
+  } else {
+    Custody.empty()
+  }
+
   @custodies[partner] = custody
 }
 
@@ -69,7 +74,7 @@ pub fn Worker.release(edit self, partner: PartnerId, now: Time) -> Custody? {
   claim if result is some(custody) {
     not @custodies.has(partner)
       and (old @custodies).get(partner) is some(before)
-      and is_passed_on(before, custody, pool_timeout(@id.pool, @policy))
+      and is_passed_on(before, custody, @policy)
       and @keeps_others(old self, partner)
   } else {
     identical(self, old self)
@@ -80,7 +85,7 @@ pub fn Worker.release(edit self, partner: PartnerId, now: Time) -> Custody? {
   var custody = @custodies.swap_remove(partner) else panic("a worker releases only what it has")
   @calls.swap_remove(partner)
   @resend_at.swap_remove(partner)
-  if edit custody.account() is some(account) { account.recover(@policy.timeout_ms(@id.pool)) }
+  if edit custody.account() is some(account) { account.recover(@policy) }
   custody
 }
 
@@ -292,12 +297,10 @@ pub fn Worker.restart(edit self, now: Time) {
   // Each account that it holds is recovered, by the timeout that its calls have.
   claim every partner, custody in old @custodies {
     if custody.place is :held(before) {
-      @custodies[partner].place is :held(after)
-        and accounts.has_recovered(before, after, pool_timeout(@id.pool, @policy))
+      @custodies[partner].place is :held(after) and accounts.has_recovered(before, after, @policy)
     }
   }
 
-  timeout_ms = @policy.timeout_ms(@id.pool)
   @calls.clear()
   @resend_at.clear()
   for partner, edit custody in @custodies {
@@ -313,11 +316,11 @@ pub fn Worker.restart(edit self, now: Time) {
 
     invariant every seen, was in old @custodies {
       if not _rest.has(seen) and was.place is :held(before) {
-        @custodies[seen].place is :held(after) and accounts.has_recovered(before, after, timeout_ms)
+        @custodies[seen].place is :held(after) and accounts.has_recovered(before, after, @policy)
       }
     }
 
-    if edit custody.account() is some(account) { account.recover(timeout_ms) }
+    if edit custody.account() is some(account) { account.recover(@policy) }
     if custody.place is :leaving(_) { @resend_at[partner] = now }
   }
 }
@@ -467,8 +470,8 @@ fn Worker.next_in_line(self, has_trial_sender: Bool, now: Time) -> PartnerId? {
 // The new zero for all shares, which is the least that any busy partner has used by now. Partners
 // in a call count too, or one with short calls would lose its due each time that another went past.
 //
-// They count as at most a timeout behind `next`, which is all that waiting for a sender can cost.
-// Any more is time that they spent idle, and it would add up for as long as their calls overlap.
+// They count as at most one timeout of the pool behind `next`, whatever anyone's own timeout is.
+// With no limit, time that they spent idle would add up for as long as their calls overlap.
 fn Worker.new_zero(self, next: PartnerId, now: Time) -> Int {
   var least = @used_share(next)
   for partner, call in @calls {
@@ -524,8 +527,8 @@ fn Worker.start_call(edit self, now: Time, edit effects: List<Effect>) -> Call? 
     effects.push(:note(partner, :entered(:trial)))
   }
 
-  timeout_ms = @policy.timeout_ms(@id.pool)
-  event = account.begin_call(timeout_ms)
+  timeout_ms = account.timeout_ms(@policy)
+  event = account.begin_call(@policy)
   lane = account.standing.lane
   call = Call { partner, event, attempt: account.attempts, lane, started: now, timeout_ms }
   @calls[partner] = call
@@ -565,7 +568,7 @@ fn Worker.end_call(edit self, partner: PartnerId, outcome: Outcome, now: Time) -
   call = @calls.swap_remove(partner) else panic("the call is open")
   edit custody = enrolled(edit @custodies, partner)
   edit account = custody.account() else panic("a partner in a call is held")
-  account.end_call(outcome, min(now, call.deadline()) - call.started, call.timeout_ms, @policy, now)
+  account.end_call(outcome, min(now, call.deadline()) - call.started, @policy, now)
   lane = account.standing.lane
   if lane.pool != @id.pool {
     custody.give_up()
@@ -611,4 +614,5 @@ spec fn is_forgiven(before: Custody, after: Custody, ms: Int) -> Bool {
     and account.ready_at == was.ready_at
     and account.is_in_call == was.is_in_call
     and account.standing.lane == was.standing.lane
+    and account.own_timeout_ms == was.own_timeout_ms
 }

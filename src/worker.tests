@@ -12,7 +12,7 @@ fn events(from: Size, to: Size) -> List<Event> {
 fn fast_worker(backlogs: [Size], policy: Policy = rules) -> Worker {
   var worker = Worker.new(WorkerId { pool: :fast, number: 1 }, policy)
   for partner, size in backlogs {
-    worker.enroll(partner)
+    worker.enroll(partner, none)
     _ = worker.store(partner, events(1, size), 0)
   }
 
@@ -104,7 +104,7 @@ fn calls_in(effects: [Effect]) -> List<Call> {
 
 fn slow_worker(partners: Size) -> Worker {
   var worker = Worker.new(WorkerId { pool: :slow, number: 1 }, rules)
-  for partner in 0..partners { worker.enroll(partner) }
+  for partner in 0..partners { worker.enroll(partner, none) }
   worker
 }
 

@@ -2,10 +2,6 @@
 // does.
 part of worker
 
-spec fn pool_timeout(pool: Pool, policy: Policy) -> Int {
-  if pool == :fast { policy.fast_timeout_ms } else { policy.slow_timeout_ms }
-}
-
 // Whether the partner is ready, and a sender that it may use is free.
 spec fn Worker.could_call(self, partner: PartnerId, now: Time) -> Bool {
   senders = if @id.pool == :fast { @policy.fast_senders } else { @policy.slow_senders }
@@ -167,11 +163,11 @@ pub spec fn Worker.is_awaiting(self, call: Call, now: Time) -> Bool {
 }
 
 // What a change of worker does to a custody: nothing, except to close a call that was cut off.
-pub spec fn is_passed_on(before: Custody, after: Custody, timeout_ms: Int) -> Bool {
+pub spec fn is_passed_on(before: Custody, after: Custody, policy: Policy) -> Bool {
   :held(was) = before.place else return identical(after, before)
   after.last_move == before.last_move
     and after.place is :held(account)
-    and accounts.has_recovered(was, account, timeout_ms)
+    and accounts.has_recovered(was, account, policy)
 }
 
 pub spec fn Worker.keeps_others(self, before: Worker, partner: PartnerId) -> Bool {
