@@ -3,7 +3,9 @@
 // every lane, attempt, share and wait for itself, and from those what the report has to say.
 import random
 import ./accounts { Event }
-import ./drawn { Delays, covers, random_scenario, rounded, shrunk, with_delays, with_takeover }
+import ./drawn {
+  Delays, covers, random_scenario, rounded, shrunk, with_delays, with_takeover, with_timeouts,
+}
 import ./lanes { Lane, Outcome }
 import ./network { Outage }
 import ./policy { Policy, Pool }
@@ -17,6 +19,7 @@ import ./simulation { Entry, Run }
 
 type Expected {
   script: Script,
+  own_timeout: Int?,
   keeper: Node?,  // None during a move.
   lane: Lane = :fast,
   published: List<Event> = [],
@@ -131,6 +134,7 @@ pub fn audit(scenario: Scenario) -> Findings {
     start = LaneChange { at_ms: 0, lane: :fast, worker, reason: :start }
     Expected {
       script: partner.script,
+      own_timeout: partner.timeout_ms,
       keeper: worker,
       report: PartnerReport { name: partner.name, lanes: [start] },
       seats: Map.of_pairs([
@@ -253,9 +257,7 @@ fn Auditor.advance_to(edit self, time: Int) {
     expect partner.left is none or seat.is_shelved
     node = partner.keeper else continue
     expect node == seat.worker or partner.call is not none or partner.cut_off_until is not none
-    if partner.call is not none {
-      expect time <= partner.scripted_end(@timeout(partner.lane)).1
-    }
+    if partner.call is not none { expect time <= partner.scripted_end(@timeout(partner)).1 }
 
     ready_from = partner.ready_from() else continue
     if ready_from >= time or @down.has(node) { continue }
@@ -455,8 +457,20 @@ fn Auditor.has_trial_room(self, node: Node) -> Bool {
   @open_calls(node).count(call => call.lane == :trial) < @policy.trial_senders
 }
 
-fn Auditor.timeout(self, lane: Lane) -> Int {
+fn Auditor.pool_timeout(self, lane: Lane) -> Int {
   if lane == :fast { @policy.fast_timeout_ms } else { @policy.slow_timeout_ms }
+}
+
+// A partner's own timeout replaces the pool's, but no fast call outlasts the fast timeout.
+fn Auditor.timeout(self, partner: Expected) -> Int {
+  usual = @pool_timeout(partner.lane)
+  wanted = partner.own_timeout else usual
+  if partner.lane == :fast and wanted > usual { usual } else { wanted }
+}
+
+fn Auditor.see_timeout(edit self, what: Str, timeout: Int, lane: Lane) {
+  if timeout < @pool_timeout(lane) { @seen.add("{what}, with a shorter timeout") }
+  if timeout > @pool_timeout(lane) { @seen.add("{what}, with a longer timeout") }
 }
 
 fn Auditor.check_call(edit self, node: Node, call: Call) {
@@ -464,7 +478,9 @@ fn Auditor.check_call(edit self, node: Node, call: Call) {
   partner = copy @partners[call.partner]
   expect not @down.has(node) and partner.keeper == node and partner.call is none
   expect node == partner.seats[id.pool].worker
-  expect call.started == @now and call.timeout_ms == @timeout(partner.lane)
+  expect call.started == @now and call.timeout_ms == @timeout(partner)
+  usual = @pool_timeout(partner.lane)
+  if partner.own_timeout is some(own) { @see_timeout("{call.lane.name} call", own, call.lane) }
 
   // Only healthy partners use fast senders, and no worker has more calls than it may.
   expect call.lane == partner.lane and (id.pool == :fast) == (partner.lane == :fast)
@@ -499,13 +515,14 @@ fn Auditor.check_call(edit self, node: Node, call: Call) {
   }
 
   // The clock keeps up with the least served of the partners that are now in a call. It never goes
-  // back, and is never more than a timeout behind a call's start.
+  // back, and is never more than one timeout of the pool behind a call's start.
   open = @open_calls(node)
   tags = open.map(other => @partners[other.partner].start_tag + call.started - other.started)
   @clocks[node] = max(@clocks[node], min(start_tag, tags.min() else start_tag))
-  if start_tag - @clocks[node] > call.timeout_ms {
+  if start_tag - @clocks[node] > usual {
     @seen.add("lead at its limit")
-    @clocks[node] = start_tag - call.timeout_ms
+    @see_timeout("lead at its limit", call.timeout_ms, call.lane)
+    @clocks[node] = start_tag - usual
   }
 
   @last_called[node] = call.started
@@ -520,7 +537,11 @@ fn Auditor.check_call(edit self, node: Node, call: Call) {
 }
 
 fn Auditor.check_end(edit self, call: Call, outcome: Outcome, now: Int) {
-  timeout = @timeout(@partners[call.partner].lane)
+  timeout = @timeout(@partners[call.partner])
+  if now - call.started == timeout {
+    @see_timeout("{outcome.name} at the limit", timeout, call.lane)
+  }
+
   edit partner = @partners[call.partner]
   took = now - call.started
   expect partner.call == call and took <= timeout and (outcome != :timed_out or took == timeout)
@@ -557,6 +578,7 @@ fn Auditor.check_end(edit self, call: Call, outcome: Outcome, now: Int) {
 fn Auditor.check_crash(edit self, node: Node) {
   @down.add(node)
   @crashes += 1
+  for call in @open_calls(node) { @see_timeout("crash in a call", call.timeout_ms, call.lane) }
   for edit partner in @partners {
     if partner.keeper is none { @seen.add("crash in a move") }
     if partner.keeper == node and partner.call is not none {
@@ -664,5 +686,46 @@ test "the random scenarios reach the takeovers that matter" {
   for lane in Lane.all {
     expect seen.has("stood_in in the {lane.name} lane")
     expect seen.has("went_home in the {lane.name} lane")
+  }
+}
+
+test "every rule holds when partners have their own timeouts" (seed: Int, delays: Delays) {
+  scenario = with_timeouts(with_delays(random_scenario(seed), delays), seed)
+  _ = audit(scenario)
+  _ = audit(with_takeover(scenario, seed))
+}
+
+test "every rule holds with partners' own timeouts, when times coincide or are short" (seed: Int) {
+  var rng = random.new(seed)
+  for scenario in [rounded(random_scenario(seed), 100), shrunk(random_scenario(seed), edit rng)] {
+    _ = audit(with_timeouts(with_takeover(scenario, seed), seed))
+  }
+}
+
+test "the random scenarios reach the cases that matter, with shorter and longer timeouts" {
+  var seen = Set<Text>()
+  for seed in 0..300 {
+    seen.add_all(audit(with_timeouts(random_scenario(seed), seed)).seen)
+  }
+
+  // Short calls take a long, quiet time to build up a lead.
+  for seed in 0..5 {
+    var scenario = drawn.quiet_then_rush(seed)
+    scenario.policy.fast_timeout_ms = 150
+    scenario.partners[0].timeout_ms = 100
+    seen.add_all(audit(scenario).seen)
+  }
+
+  for what in [
+    "accepted at the limit",
+    "crash in a call",
+    "fast call",
+    "lead at its limit",
+    "slow call",
+    "timed_out at the limit",
+    "trial call",
+  ] {
+    expect seen.has("{what}, with a shorter timeout")
+    expect seen.has("{what}, with a longer timeout")
   }
 }

@@ -142,6 +142,23 @@ pub fn with_takeover(take scenario: Scenario, seed: Int) -> Scenario {
   scenario
 }
 
+// Gives most partners a timeout of their own, which may be below, at or above either pool's.
+pub fn with_timeouts(take scenario: Scenario, seed: Int) -> Scenario {
+  var rng = random.stream(seed, 2)
+  least = max(scenario.policy.timely_ms, 1)
+  most = 3 * scenario.policy.slow_timeout_ms
+  for edit partner in scenario.partners {
+    match rng.below(4) {
+      0 => {}
+      1 => partner.timeout_ms = rng.between(least, most)
+      2 => partner.timeout_ms = least * rng.between(1, 6)  // Replies fall exactly on these.
+      else => partner.timeout_ms = least * 7               // So does the longest reply.
+    }
+  }
+
+  scenario
+}
+
 // Rounds times to 100 ms, so that events, replies, retries, resends and crashes often coincide.
 pub fn rounded(take scenario: Scenario, delay_ms: Int) -> Scenario {
   scenario.policy = Policy { ..scenario.policy, cooldown_ms: 200, retry_ms: 100, resend_ms: 100 }

@@ -36,6 +36,19 @@ test "partners that are always busy stay within one call of each other" (seed: I
   expect times[0] > 0 and times[times.size - 1] - times[0] <= scenario.policy.fast_timeout_ms
 }
 
+test "a stalled partner's longer timeout costs the healthy ones nothing" (seed: Int) {
+  var rng = random.new(seed)
+  var usual = Scenario { ..healthy_scenario(edit rng), until_ms: 60_000 }
+  usual.partners[0].script = [Phase { replies: [:stall] }]
+  usual.events =
+    usual.partners.map(partner => { Events { partner: partner.name, invoice: "", count: 50 } })
+
+  var patient = copy usual
+  patient.partners[0].timeout_ms = each(101, 1_000_000_000_000)
+  expect Report(patient, simulation.run(patient)).partners[1..]
+    == Report(usual, simulation.run(usual)).partners[1..]
+}
+
 const rush_ms = 10_000
 
 // Healthy partners with backlogs from `rush_ms`, on one worker whose timeout is far longer than

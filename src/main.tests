@@ -1,7 +1,7 @@
 // These tests run the real main on a simulated machine.
 import server/scenarios { CommandResult, run_command, start_command }
 import ./audit
-import ./drawn { Delays, random_scenario, with_delays, with_takeover }
+import ./drawn { Delays, random_scenario, with_delays, with_takeover, with_timeouts }
 
 const outage: [u8] = embed "../examples/outage.json"
 const outage_report: [u8] = embed "../examples/outage.txt"
@@ -44,7 +44,7 @@ test "the command prints what the audit found" (seed: Int, delays: Delays) with 
   whole = with_delays(random_scenario(seed), delays)
   stopped = Scenario { ..whole, until_ms: simulation.run(whole).ended_at / 3 }
   with_tool(() => {
-    for drawn_scenario in [whole, stopped, with_takeover(whole, seed)] {
+    for drawn_scenario in [whole, stopped, with_takeover(whole, seed), with_timeouts(whole, seed)] {
       expected = audit.audit(drawn_scenario).report
       input = json.encode(drawn_scenario)
       expect run_command("--format json", input: input)
