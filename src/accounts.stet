@@ -2,13 +2,12 @@
 // whole.
 import ./backlogs { Backlog }
 import ./lanes { Outcome, Standing }
-import ./policy { Period, Policy, Time }
+import ./policy { Millis, Period, Policy, Time }
 
 // Each partner's events are numbered from 1.
 pub data Event { number: Size, invoice: Text }
 
 pub type Account {
-  pub readonly own_timeout_ms: Period?,
   pub readonly backlog: Backlog = Backlog.new(),
   pub readonly delivered: Size = 0,  // How many events the partner has accepted.
   pub readonly attempts: Size = 0,   // Calls made so far with the first event of the backlog.
@@ -24,6 +23,9 @@ pub type Account {
   pub readonly is_in_call: Bool = false,
   pub readonly was_cut_off: Bool = false,  // Whether a crash cut off the last call that's over.
   pub readonly standing: Standing = Standing.new(),
+
+  // It's 0 if the partner has none. An optional here slows a worker's scans of its accounts.
+  pub readonly own_timeout_ms: Millis,
 }
   // The backlog goes on from the last delivered event, in order and with no gaps.
   claim every i in 0..@backlog.size { @backlog.events[i].number == @delivered + 1 + i }
@@ -35,24 +37,24 @@ pub type Account {
 pub fn Account.new(own_timeout_ms: Period?) -> Account {
   claim result.standing.lane == :fast and not result.is_in_call and not result.was_cut_off
 
-  Account { own_timeout_ms }
+  Account { own_timeout_ms: own_timeout_ms else 0 }
 }
 
 // How long a call to this partner may last. Its own timeout can't lengthen a call in the fast pool,
 // where a stalled app would keep the sender from healthy ones.
 pub fn Account.timeout_ms(self, policy: Policy) -> Period {
   pool = @standing.lane.pool
-  own = @own_timeout_ms else return policy.timeout_ms(pool)
-  if pool == :fast { min(own, policy.fast_timeout_ms) } else { own }
+  if @own_timeout_ms == 0 { return policy.timeout_ms(pool) }
+  if pool == :fast { min(@own_timeout_ms, policy.fast_timeout_ms) } else { @own_timeout_ms }
 }
 
 // The same rule, for claims.
 pub spec fn given_timeout(account: Account, policy: Policy) -> Int {
   match (account.standing.lane, account.own_timeout_ms) {
-    (:fast, some(own)) if own < policy.fast_timeout_ms => own
+    (:fast, own) if 0 < own < policy.fast_timeout_ms => own
     (:fast, _) => policy.fast_timeout_ms
-    (_, some(own)) => own
-    (_, none) => policy.slow_timeout_ms
+    (_, 0) => policy.slow_timeout_ms
+    (_, own) => own
   }
 }
 
