@@ -33,9 +33,11 @@ pub type Account {
   claim @used_share >= 0
   claim every method except [begin_call] { @used_share <= old @used_share }
   claim every method except [end_call, recover] { @was_cut_off == old @was_cut_off }
+  claim every method { @own_timeout_ms == old @own_timeout_ms }
 
 pub fn Account.new(own_timeout_ms: Period?) -> Account {
   claim result.standing.lane == :fast and not result.is_in_call and not result.was_cut_off
+  claim result.own_timeout_ms == (own_timeout_ms else 0)
 
   Account { own_timeout_ms: own_timeout_ms else 0 }
 }
@@ -191,6 +193,7 @@ pub spec fn has_recovered(before: Account, after: Account, policy: Policy) -> Bo
     and after.delivered == before.delivered
     and after.attempts == before.attempts
     and after.ready_at == before.ready_at
+    and after.own_timeout_ms == before.own_timeout_ms
     and after.standing.lane == before.standing.lane
     and after.standing.strikes == before.standing.strikes
     and after.standing.history == before.standing.history + [false]

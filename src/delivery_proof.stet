@@ -17,6 +17,7 @@ import ./worker { Worker }
 // A worker's step happens at `near`, and `turn` swaps the two.
 pub type Route {
   partner: PartnerId,
+  own_timeout_ms: Period?,
   outbox: Outbox,
   near: Worker,
   far: Worker,
@@ -63,6 +64,10 @@ pub type Route {
       is_truthful(envelope.message, @published, stored(account))
     }
   }
+
+  // The partner keeps the timeout that it was enrolled with, wherever it goes.
+  claim current(@near, @far, @partner) is some(account)
+    and account.own_timeout_ms == (@own_timeout_ms else 0)
 
 // The account that's held, or else the one in the latest handover.
 spec fn current(near: Worker, far: Worker, partner: PartnerId) -> Account? {
@@ -129,6 +134,7 @@ pub fn Route.new(
 
   Route {
     partner,
+    own_timeout_ms,
     outbox: Outbox.new(partners, policy),
     near: home_of(partner, own_timeout_ms, :fast, policy),
     far: home_of(partner, own_timeout_ms, :slow, policy),

@@ -37,6 +37,16 @@ pub type Worker {
   claim @calls.size <= if @id.pool == :fast { @policy.fast_senders } else { @policy.slow_senders }
   claim @calls.values().count(call => call.lane == :trial) <= @policy.trial_senders
 
+  // No call is given longer than its partner's own timeout, and no fast one longer than the pool's.
+  claim every partner, call in @calls {
+    if @custodies.get(partner) is some(custody) and custody.place is :held(account) {
+      account.own_timeout_ms == 0 or call.timeout_ms <= account.own_timeout_ms
+    }
+  }
+  claim every _, call in @calls {
+    @id.pool == :slow or call.timeout_ms <= @policy.fast_timeout_ms
+  }
+
   // No partner is kept waiting for a call that isn't open.
   claim every partner, custody in @custodies {
     if custody.saved() is some(account) and account.is_in_call { @calls.has(partner) }
@@ -213,6 +223,9 @@ pub fn Worker.act(edit self, postings: Postings, now: Time, edit effects: List<E
     }
   }
 
+  // It leaves no call open whose time is up.
+  claim @has_no_overdue_call(now)
+
   // It leaves no sender idle that a partner could use.
   claim every partner: PartnerId { not @could_call(partner, now) }
 
@@ -233,7 +246,12 @@ pub fn Worker.act(edit self, postings: Postings, now: Time, edit effects: List<E
     if effects[i] is :send(envelope) { @is_handing_over(envelope, postings) }
   }
 
-  for call in @calls.values().filter(call => call.deadline() <= now) {
+  overdue = @calls.values().filter(call => call.deadline() <= now)
+  for done, call in overdue {
+    invariant every _, open in @calls {
+      now < open.started + open.timeout_ms or overdue[done..].has(open)
+    }
+
     invariant @follows(old self) and @has_scheduled_new_handovers(old self, now)
     invariant @keeps_events(old self, none) and adds_only_notes(old effects, effects)
 
@@ -244,6 +262,7 @@ pub fn Worker.act(edit self, postings: Postings, now: Time, edit effects: List<E
   spec before_calls = self
   spec handovers = effects
   loop {
+    invariant @has_no_overdue_call(now)
     invariant @follows(before_calls) and identical(@resend_at, before_calls.resend_at)
     invariant every partner: PartnerId { @is_leaving(partner) == before_calls.is_leaving(partner) }
     invariant @keeps_events(old self, none) and handovers.is_prefix_of(effects)
@@ -512,6 +531,7 @@ fn Worker.start_call(edit self, now: Time, edit effects: List<Effect>) -> Call? 
   claim adds_only_notes(old effects, effects)
   claim @follows(old self) and @keeps_events(old self, none)
   claim identical(@resend_at, old @resend_at)
+  claim if (old self).has_no_overdue_call(now) { @has_no_overdue_call(now) }
   claim every partner: PartnerId { @is_leaving(partner) == (old self).is_leaving(partner) }
 
   if not @has_free_sender() { return none }

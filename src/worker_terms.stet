@@ -123,9 +123,10 @@ pub spec fn Worker.is_answer(self, answer: Envelope, asked: Envelope) -> Bool {
     }
 }
 
-// Whether `after` has the events of `before`, apart from the first `delivered`.
+// Whether `after` has the events of `before`, apart from the first `delivered`, and its timeout.
 pub spec fn has_events_of(before: Account, after: Account, delivered: Int) -> Bool {
   delivered >= 0
+    and after.own_timeout_ms == before.own_timeout_ms
     and after.delivered == before.delivered + delivered
     and after.backlog.size == before.backlog.size - delivered
     and every i in 0..after.backlog.size {
@@ -147,6 +148,7 @@ pub spec fn Worker.keeps_events(self, before: Worker, accepter: PartnerId?) -> B
 // Whether the backlog has only grown, by some of the events that were offered.
 pub spec fn has_stored_from(before: Account, after: Account, offered: [Event]) -> Bool {
   after.delivered == before.delivered
+    and after.own_timeout_ms == before.own_timeout_ms
     and after.backlog.size >= before.backlog.size
     and every i in 0..after.backlog.size {
       if i < before.backlog.size {
@@ -160,6 +162,10 @@ pub spec fn has_stored_from(before: Account, after: Account, offered: [Event]) -
 // Whether a reply to this call would still count.
 pub spec fn Worker.is_awaiting(self, call: Call, now: Time) -> Bool {
   @calls.get(call.partner) == call and now <= call.started + call.timeout_ms
+}
+
+spec fn Worker.has_no_overdue_call(self, now: Time) -> Bool {
+  every _, call in @calls { now < call.started + call.timeout_ms }
 }
 
 // What a change of worker does to a custody: nothing, except to close a call that was cut off.
