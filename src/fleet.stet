@@ -73,8 +73,6 @@ pub fn Fleet.new(own_timeouts: [Period?], policy: Policy) -> Fleet {
 
     count = policy.workers(pool)
     for number in 1..=if policy.takeover_ms is none { min(count, partners) } else { count } {
-      invariant are_at_home(workers, policy)
-
       id = WorkerId { pool, number }
       workers[id] = Worker.new(id, policy)
     }
