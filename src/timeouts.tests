@@ -114,3 +114,13 @@ test "a second call in a row that's cut off uses the timeout that it was given" 
   expect arrival(a.lanes[1]).carried
     == Carried { next_event: 1, backlog: 1, attempts: 2, used_share_ms }
 }
+
+test "the longest timeout can be used in full, and charged for a call that's cut off" {
+  longest = 1_000_000_000_000
+  var scenario = scene([sluggish("a", longest, longest - 3_000)], 1, one_strike)
+  scenario.crashes = [outage("slow-1", 1_000, 100), outage("slow-1", 2_000, 1_000)]
+  scenario.until_ms = longest
+  a = report_of(scenario).partners[0]
+  expect calls(a).map(call => call.ending) == [:refused, :cut_off, :cut_off, :accepted]
+  expect a.events[0].delay_ms == longest
+}
