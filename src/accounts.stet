@@ -103,7 +103,7 @@ pub fn Account.forgive(edit self, ms: Int) {
 pub fn Account.begin_call(edit self, policy: Policy) -> Event {
   require @is_waiting()
 
-  // Only a call adds to a share, so no partner can run up a debt that would shut it out later.
+  // Only a call adds to a share, so a debt is at most this lead and one call's timeout.
   proved require @used_share <= policy.timeout_ms(@standing.lane.pool)
 
   // So until an event is accepted, every call repeats its number.
