@@ -93,3 +93,72 @@ each slip by itself. README.md now says that these parts are only tested.
 - A stand-in takes a partner a second before its open call's timeout has passed.
 - The outbox doesn't record when it heard a worker, so healthy workers go silent.
 - Shares are lowered by too much when a call starts.
+
+## 2027-01-08, second review, at 58a32ec
+The code is the same as above. I found one small bug, in the trace, and no lost event, wrong delay or
+panic.
+
+### Bug
+**The trace says that a worker stood in for itself, or for one that never went silent.** fast-1
+crashes again while its partner is on the way home. Run this with `--format trace`:
+
+```json
+{"partners": [{"name": "a", "script": [{"replies": [{"accept": 400}]}]}],
+ "events": [{"partner": "a", "invoice": "I", "at_ms": 12900, "count": 2}],
+ "policy": {"takeover_ms": 3000},
+ "network": {"min_delay_ms": 1, "max_delay_ms": 1},
+ "crashes": [{"node": "fast-1", "at_ms": 1000, "for_ms": 9000},
+             {"node": "fast-1", "at_ms": 13100, "for_ms": 60000}]}
+```
+
+- By rule 17 in NOTES.md, a worker only ever stands in for one that went silent. So at 16.002s the
+  trace should say that fast-2 stood in for fast-1, or just that it took the partner back.
+- It printed `16.002s  fast-2  a: stood in for fast-2, and took over 1 event from #2, …`. The text
+  report rightly has no entry for this.
+- Now set `fast_workers` to 3, and also crash fast-2 at 1000 for 5000. It printed
+  `16.002s  fast-2  a: stood in for fast-3, …`, though fast-3 had no fault and never went silent. The
+  partner came from fast-3, but the silent worker was fast-1, so a reader would blame the wrong one.
+
+### For the owner to decide
+As above, these follow the written rules, and the numbers go on from there. The network's delay is
+1 ms in 6 to 8.
+
+6. **Should a partner leave the slow pool while its fast worker is down?** `strikes` is 1. Partner a
+   refuses after 100, and from 200 accepts after 50. It has 600 events, one every 1000. fast-1 crashes
+   at 1000 for 600000. a passes its trial at 8051, and then gets nothing for **10 minutes**, while
+   slow-1 has no calls. If it never passes (`timely_run` of 1000000), its longest delay is 351.
+7. **Should an app that stalls on two calls in five count as healthy?** Three timely replies clear
+   its strikes, so it's never moved. `fast_workers` is 1. Partner a accepts after 50, and has 3,000
+   events, one every 200. Ten more each stall twice and then accept three times after 50, over and
+   over, and have 600 events, one every 1000. They stay in the fast pool, and a's longest delay is
+   **233751**. If they always stall, it's 15801. This is the harm that SPEC.md sets out to prevent.
+8. **Should a worker that keeps crashing get a stand-in?** Each restart sends a sign of life, so it
+   never goes silent. `takeover_ms` is 3000. Partner a accepts after 400, and has one event. From 100
+   on, fast-1 crashes for 2400 in every 2500, 240 times. a is notified **241 times** and its delay is
+   600400, while fast-2 is idle. If fast-1 just stays down, the delay is 3403.
+9. **Should lost messages have a limit, or just be counted unless there's a trace?** README.md warns
+   of their memory when a worker is down, but with `takeover_ms` they need no waiting event. 10,000
+   partners accept after 50, and each has an event in the first 10 s and another two hours later.
+   `takeover_ms` is 3000, and the outbox is in a partition from 600000 for an hour. The text report
+   counts 72 million lost messages and takes **7.7 GB**, against none and 30 MB without the setting.
+
+### What I tried
+- Ties in share and idle senders, which the last review left out. A model that steps every
+  millisecond, with no wakes, agreed on every call and on the count of lost messages in 10,000 random
+  scenarios. They had crashes, partitions and scripted losses, a fixed delay and no stand-ins. 3,800
+  were compared only until a reply or a handover tied with an offer. I wrote it after reading the code.
+- 50,000 random scenarios with stand-ins, many with no network delay. The bug showed in about 50.
+  - The text's table agreed with the JSON, each lane history was unbroken, and each call came from
+    the worker and lane that the history gave. So too when `until_ms` stopped the run early, which
+    never changed the steps that it kept.
+  - With a fixed delay and no luck, nothing changed when I split faults in two, listed partitions
+    twice, reversed the crashes, or used a scratch build that skips no signs of life.
+  - With no crashes, partitions or chance losses, `takeover_ms` changed nothing, even with varying
+    delays and duplicates.
+- That scratch build, with luck too. Its trace differed in 85 of 20,000 scenarios. The nine that I
+  read began with a takeover's messages getting another order or other luck, which no rule forbids.
+- Repeated keys, nulls, fractions, a byte order mark, deep nesting, odd node names, extreme seeds and
+  counts of workers, bad options, and invoices with control characters.
+- 1,000 senders on a worker (9 s for a million events), 2,000 workers with 20% loss or 4,000 crashes
+  (12 s at most), a week of retries, and a partner that keeps changing pool with a backlog of
+  5,000,000 (42 s and 4.5 GB).
