@@ -31,6 +31,7 @@ type Expected {
   call: Call? = none,
   called_at: List<Int> = [],
   replies: Text = "",  // Since it entered its lane: + is timely, - is bad and x was cut off.
+  since_strike: List<Ended> = [],  // In the fast lane, its calls from the oldest uncleared strike.
   cooldown: Int = 0,
   trial_from: Int = 0,
   carried: Carried? = none,
@@ -46,6 +47,8 @@ type Expected {
   start_tag: Int = 0,
   tag: Int = 0,
 }
+
+type Ended { took: Int, is_strike: Bool }
 
 // Who is to serve a partner in one pool, by the newest order that has arrived.
 type Serving {
@@ -82,6 +85,7 @@ fn Expected.enter(edit self, lane: Lane, reason: Reason, now: Int) {
   worker = @keeper else panic("only a keeper changes a lane")
   @lane = lane
   @replies = ""
+  @since_strike.clear()
   @report.lanes.push(LaneChange { at_ms: now, lane, worker, reason })
 }
 
@@ -558,10 +562,19 @@ fn Auditor.check_end(edit self, call: Call, outcome: Outcome, now: Int) {
     partner.retry_at = now + min(delay, @policy.max_retry_ms)
   }
 
-  partner.replies.add(if outcome == :accepted and took <= @policy.timely_ms { "+" } else { "-" })
+  is_timely = outcome == :accepted and took <= @policy.timely_ms
+  partner.replies.add(if is_timely { "+" } else { "-" })
   full_run = "+".repeat(@policy.timely_run)
-  since_last_run = partner.replies.split_text(full_run).last() else panic("a split has a part")
-  has_struck_out = partner.lane == :fast and since_last_run.count("-") >= @policy.strikes
+  if partner.lane == :fast and not (is_timely and partner.since_strike.is_empty()) {
+    partner.since_strike.push(Ended { took, is_strike: not is_timely })
+    if partner.replies.ends_with(full_run) {
+      over_ms = partner.since_strike.sum(ended => ended.took - @policy.timely_ms)
+      @seen.add(if over_ms > 0 { "strikes kept after a run" } else { "strikes cleared" })
+      if over_ms <= 0 { partner.since_strike.clear() }
+    }
+  }
+
+  has_struck_out = partner.since_strike.count(ended => ended.is_strike) >= @policy.strikes
   has_failed_trial = partner.lane == :trial and partner.replies.ends_with("-")
   if has_struck_out or has_failed_trial {
     @seen.add(if has_struck_out { "move" } else { "failed trial" })
@@ -645,6 +658,8 @@ test "the random scenarios reach the cases that matter, whatever the least delay
     "return",
     "sender that a trial can't use",
     "slow tie",
+    "strikes cleared",
+    "strikes kept after a run",
     "two fast calls cut off in a row",
     "two slow calls cut off in a row",
     "wait for a trial sender",

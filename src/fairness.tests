@@ -7,7 +7,7 @@ import ./policy { Policy, Pool }
 import ./protocol { Node, WorkerId }
 import ./report { Report }
 import ./scenario { Events, Scenario }
-import ./scripts { Phase }
+import ./scripts { Phase, Reply }
 import ./simulation
 
 test "a healthy partner's wait has a limit, however long it has been sending" (seed: Int) {
@@ -47,6 +47,26 @@ test "a stalled partner's longer timeout costs the healthy ones nothing" (seed: 
   patient.partners[0].timeout_ms = each(101, 1_000_000_000_000)
   expect Report(patient, simulation.run(patient)).partners[1..]
     == Report(usual, simulation.run(usual)).partners[1..]
+}
+
+test "no app whose calls average more than timely_ms stays among the healthy ones" (seed: Int) {
+  var rng = random.new(seed)
+  var scenario = healthy_scenario(edit rng)
+  scenario.policy = Policy {
+    ..scenario.policy,
+    fast_timeout_ms: 1_000,
+    strikes: rng.between(1, 5),
+    timely_run: rng.between(1, 4),
+  }
+
+  // It has quick replies in any places, and just enough stalls to put it over.
+  var lengths = List.filled_by(rng.between(1, 20), _ => 10 * rng.between(0, 10))
+  while lengths.sum() <= 100 * lengths.size { lengths.insert(rng.between(0, lengths.size), 1_000) }
+  replies = lengths.map(ms => if ms == 1_000 { Reply.stall } else { Reply.accept(ms) })
+  scenario.partners[0].script = [Phase { replies }]
+  scenario.events = [Events { partner: "p0", invoice: "", count: 3_000 }]
+  app = Report(scenario, simulation.run(scenario)).partners[0]
+  expect app.lanes.any(change => change.lane == :slow)
 }
 
 const rush_ms = 10_000

@@ -25,9 +25,13 @@ pub type Standing {
 
   // For each call that has ended, whether it brought a timely reply.
   pub readonly history: ProofOnly<List<Bool>> = proof_only([]),
+
+  // How long each call took in the fast lane, from the one that earned the oldest uncleared strike.
+  pub readonly since_strike: ProofOnly<List<Int>> = proof_only([]),
 }
   claim ends_in_timely_run(@history, @run)
   claim if @lane == :slow { @run == 0 }
+  claim if @strikes == 0 { @since_strike.size == 0 }
 
 pub spec fn ends_in_timely_run(history: [Bool], length: Int) -> Bool {
   length <= history.size and every i in 0..history.size { i < history.size - length or history[i] }
@@ -74,15 +78,38 @@ pub fn Standing.record(edit self, outcome: Outcome, took_ms: Int, policy: Policy
     @strikes == old @strikes + if was_timely { 0 } else { 1 }
   }
 
+  // A run does take them all away if the calls since the oldest average `timely_ms` or less, and
+  // never if they average more. A return always does.
+  spec calls = old @since_strike + [took_ms]
+  claim if old @lane == :fast {
+    is_quick = calls.sum() <= calls.size * policy.timely_ms
+    is_cleared = was_timely and old @run + 1 >= policy.timely_run and is_quick
+    @strikes
+        == (if is_cleared {
+          0
+        } else {
+          old @strikes + if was_timely { 0 } else { 1 }
+        })
+      and @run == (if was_timely { old @run + 1 } else { 0 })
+      and (@strikes == 0 or @since_strike == calls)
+  }
+
+  claim if old @lane != :fast and @lane == :fast { @strikes == 0 }
+
   timely = is_timely(outcome, took_ms, policy)
   @history = proof_only(@history + [timely])
   if @lane == :slow { return }
+
+  if @lane == :fast and (@strikes > 0 or not timely) {
+    @since_strike = proof_only(@since_strike + [took_ms])
+  }
 
   if timely {
     @run += 1
     if @run >= policy.timely_run {
       @lane = :fast
       @strikes = 0
+      @since_strike = proof_only([])
     }
 
     return
@@ -101,7 +128,7 @@ pub fn Standing.record(edit self, outcome: Outcome, took_ms: Int, policy: Policy
 // reply may have been late, so the run starts again.
 pub fn Standing.record_unheard(edit self) {
   claim @history == old @history + [false]
-  claim @lane == old @lane and @strikes == old @strikes
+  claim @lane == old @lane and @strikes == old @strikes and @since_strike == old @since_strike
 
   @history = proof_only(@history + [false])
   @run = 0
