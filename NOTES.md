@@ -37,11 +37,13 @@
 15. A partner never has two calls open. It changes worker only once its call has ended or the
     timeout that the call was given has passed. A call that a crash cut off counts only once.
 16. A takeover or a return changes nothing about a partner's lane, backlog, retry count, used share,
-    wait, strikes, run, cooldown or trial. No limit on senders or trials grows for it.
+    wait, strikes, average, run, cooldown or trial. No limit on senders or trials grows for it.
 17. A worker only ever stands in for one of its own pool that went silent.
 18. A fault may delay a takeover or a return, but never strands a partner.
 19. No call stays open longer than its partner's `timeout_ms`, which stays with the partner through
     moves, crashes and takeovers.
+20. A partner in the fast lane keeps its strikes while its calls since the oldest of them average
+    more than `timely_ms`.
 
 ## Other rules
 - Partners are dealt out in turn to each pool's workers, in the order listed, and those two workers
@@ -69,7 +71,9 @@
   that's already on trial waits for one.
 - Partners that are due a trial don't queue for one. A trial begins for whichever of them is next
   called while a trial sender is free.
-- A return clears the strikes, and the next cooldown is the shortest again.
+- The average that clears strikes isn't rounded. It has the call that earned the oldest strike and
+  the reply that's being judged, and none that a crash cut off. It survives crashes.
+- A return clears the strikes, whatever the average, and the next cooldown is the shortest again.
 - A reply at the very limit is in time, for both `timely_ms` and a timeout.
 - A crash comes before anything else in its millisecond, so it cuts off a call that would end then.
   A node's crashes that overlap or touch count as one.

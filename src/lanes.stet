@@ -23,6 +23,10 @@ pub type Standing {
   pub readonly cooldown_ms: Millis = 0,
   pub readonly cooldown_ends: Time = 0,
 
+  // The count and the total of `since_strike`.
+  calls_since_strike: Size = 0,
+  ms_since_strike: Int = 0,
+
   // For each call that has ended, whether it brought a timely reply.
   pub readonly history: ProofOnly<List<Bool>> = proof_only([]),
 
@@ -31,7 +35,8 @@ pub type Standing {
 }
   claim ends_in_timely_run(@history, @run)
   claim if @lane == :slow { @run == 0 }
-  claim if @strikes == 0 { @since_strike.size == 0 }
+  claim (@strikes == 0) == (@since_strike.size == 0)
+  claim @calls_since_strike == @since_strike.size and @ms_since_strike == @since_strike.sum()
 
 pub spec fn ends_in_timely_run(history: [Bool], length: Int) -> Bool {
   length <= history.size and every i in 0..history.size { i < history.size - length or history[i] }
@@ -101,14 +106,19 @@ pub fn Standing.record(edit self, outcome: Outcome, took_ms: Int, policy: Policy
   if @lane == :slow { return }
 
   if @lane == :fast and (@strikes > 0 or not timely) {
+    @calls_since_strike += 1
+    @ms_since_strike += took_ms
     @since_strike = proof_only(@since_strike + [took_ms])
   }
 
   if timely {
     @run += 1
-    if @run >= policy.timely_run {
+    is_too_slow = i128(@ms_since_strike) > i128(@calls_since_strike) * i128(policy.timely_ms)
+    if @run >= policy.timely_run and (@lane == :trial or not is_too_slow) {
       @lane = :fast
       @strikes = 0
+      @calls_since_strike = 0
+      @ms_since_strike = 0
       @since_strike = proof_only([])
     }
 

@@ -1,13 +1,14 @@
 const rules = Policy { strikes: 2, timely_run: 3, cooldown_ms: 1_000, max_cooldown_ms: 3_000 }
 
-// Plays a script at time 0: `+` is a timely reply, `-` a timeout, `x` a crash and `t` a trial's
-// start. Returns the standing at its end.
+// Plays a script at time 0: `+` is a timely reply, `-` a timeout, `r` a quick refusal, `x` a crash
+// and `t` a trial's start. Returns the standing at its end.
 fn after(script: Str) -> Standing {
   var standing = Standing.new()
   for step in script.bytes {
     match step {
       '+' => standing.record(:accepted, 10, rules, 0)
       '-' => standing.record(:timed_out, 2_000, rules, 0)
+      'r' => standing.record(:refused, 10, rules, 0)
       'x' => standing.record_unheard()
       else => standing.begin_trial(standing.cooldown_ends)
     }
@@ -28,8 +29,20 @@ test "the last strike moves a partner to the slow lane" {
 }
 
 test "only a full run of timely replies clears the strikes" {
-  expect after("-++-").lane == :slow
-  expect after("-+++-").lane == :fast
+  expect after("r++-").lane == :slow
+  expect after("r+++-").lane == :fast
+}
+
+test "the run goes on until the calls since the oldest strike average timely_ms or less" {
+  expect after("-+++-").lane == :slow
+  expect after("-++++-").lane == :fast
+  expect after("+++++-+++-").lane == :slow
+  expect after("r+++++-+++-").lane == :slow
+}
+
+test "a return clears the strikes, and the average starts afresh" {
+  expect after("--t+++").strikes == 0
+  expect after("--t+++r+++").strikes == 0
 }
 
 test "a partner returns after the run, counted from the start of its trial" {

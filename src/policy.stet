@@ -22,7 +22,7 @@ pub data Policy {
   trial_senders: Count = 1,  // How many of a slow worker's open calls can be trials.
   timely_ms: Millis = 500,  // The longest that a timely reply takes.
   strikes: Count = 3,  // This many bad calls move a partner to the slow pool.
-  timely_run: Count = 3,  // This many timely replies in a row pass a trial, or clear the strikes.
+  timely_run: Count = 3,  // This many timely replies in a row pass a trial, or may clear strikes.
   cooldown_ms: Period = 5_000,  // The wait for a first trial, which each failed one doubles.
   max_cooldown_ms: Period = 300_000,
   retry_ms: Period = 200,  // The wait for a first retry, which each later one doubles.
