@@ -176,6 +176,22 @@ test "a partner that's never idle goes home as its call ends" {
   expect a.events.sum(event => event.repeats()) == 1  // For the call that the crash cut off.
 }
 
+test "a partner that goes home as its call times out carries that call's share" {
+  var scenario = scene(["a", "b"], :accept(400), 2)
+  scenario.partners[0].script = [Phase { replies: [each(Reply.refuse(2_000), :stall)] }]
+  scenario.events = [
+    Events { partner: "a", invoice: "INV-1", at_ms: 12_100 },
+    Events { partner: "b", invoice: "INV-2", at_ms: 12_000, count: 2 },
+  ]
+  scenario.policy.fast_senders = 1
+  scenario.crashes = [outage("fast-1", 1_000, 9_000)]
+  a = report_of(scenario).partners[0]
+  expect is_sent(calls(a)[0], "fast-2", 12_401, 12_401)
+
+  carried = Carried { next_event: 1, backlog: 1, attempts: 1, used_share_ms: 2_000 }
+  expect arrival(a.lanes[2]) == Arrival { at_ms: 14_402, worker: node("fast-1"), carried }
+}
+
 test "a partner that's let go, and dealt back before it arrives, has no entry" {
   // The order to go home gets to fast-1 at 13,502, in a call that ends after its second crash.
   crashes = [outage("fast-1", 500, 10_000), outage("fast-1", 13_503, 60_000)]
