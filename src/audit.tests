@@ -493,6 +493,11 @@ fn Auditor.check_call(edit self, node: Node, call: Call) {
   expect call.lane != :trial or has_trial_room
   expect not (call.lane == :slow and has_trial_room and call.started >= partner.trial_from)
 
+  // Any partner that's due to leave this worker has gone, unless it's still in a call.
+  for other in @partners {
+    if other.keeper == node and other.call is none { expect other.seats[id.pool].worker == node }
+  }
+
   // Events go in order, and a repeat has the same number.
   expect call.event == partner.published[partner.delivered]
   expect call.event.number == partner.delivered + 1 and call.attempt == partner.attempts + 1
@@ -551,6 +556,10 @@ fn Auditor.check_end(edit self, call: Call, outcome: Outcome, now: Int) {
   expect partner.call == call and took <= timeout and (outcome != :timed_out or took == timeout)
   expect (outcome, now) == partner.scripted_end(timeout)
   if took == timeout and outcome != :timed_out { @seen.add("reply at the limit") }
+  if partner.keeper != partner.seats[call.lane.pool].worker {
+    @seen.add("{outcome.name} when due to leave a {call.lane.pool.name} worker")
+  }
+
   partner.close_call(Ending.from_name(outcome.name) else panic("each outcome is an ending"), now)
   partner.last_call_ended = now
   partner.tag = partner.start_tag + took
@@ -701,6 +710,7 @@ test "the random scenarios reach the takeovers that matter" {
   for lane in Lane.all {
     expect seen.has("stood_in in the {lane.name} lane")
     expect seen.has("went_home in the {lane.name} lane")
+    expect seen.has("timed_out when due to leave a {lane.pool.name} worker")
   }
 }
 

@@ -64,6 +64,25 @@ spec fn Fleet.has_passed_on(self, before: Fleet) -> Bool {
   }
 }
 
+// Whether a partner that's due to leave this worker has a call there whose timeout is just now.
+spec fn Fleet.is_at_last_moment(self, id: WorkerId, call: Call, now: Time) -> Bool {
+  @pending.has(Seat { partner: call.partner, pool: id.pool })
+    and @keeper(Seat { partner: call.partner, pool: id.pool }) == id
+    and @workers.get(id) is some(member)
+    and member.is_awaiting(call, now)
+    and now == call.started + call.timeout_ms
+}
+
+// Whether the partner is on the shelf with the used share that it had, which counts all of the
+// timeout of a call that was open.
+spec fn Fleet.has_shelved_share(self, before: Fleet, seat: Seat) -> Bool {
+  @pending.get(seat)?.shelved is some(custody)
+    and custody.saved() is some(account)
+    and before.custody(seat) is some(held)
+    and held.saved() is some(was)
+    and account.used_share == was.used_share
+}
+
 // `own_timeouts` has an entry for each partner.
 pub fn Fleet.new(own_timeouts: [Period?], policy: Policy) -> Fleet {
   partners = own_timeouts.size
@@ -117,12 +136,24 @@ pub fn Fleet.hear_reply(
   now: Time,
   edit effects: List<Effect>,
 ) {
+  // A partner whose last reply comes at the very limit takes that call's whole share with it.
+  claim if (old self).is_at_last_moment(id, call, now) {
+    @has_shelved_share(old self, Seat { partner: call.partner, pool: id.pool })
+  }
+
   @workers[id].hear_reply(call, is_accepted, now, edit effects)
   @shelve(id, now, edit effects)
 }
 
 // A partner whose call times out here has to wait for its retry, so it isn't called again first.
 pub fn Fleet.act(edit self, id: WorkerId, now: Time, edit effects: List<Effect>) {
+  // A partner whose last call times out takes the same share as if it had been refused just then.
+  claim every call: Call {
+    if (old self).is_at_last_moment(id, call, now) {
+      @has_shelved_share(old self, Seat { partner: call.partner, pool: id.pool })
+    }
+  }
+
   @workers[id].act(@postings, now, edit effects)
   @shelve(id, now, edit effects)
 }
