@@ -44,6 +44,8 @@
     moves, crashes and takeovers.
 20. A partner in the fast lane keeps its strikes while its calls since the oldest of them average
     more than `timely_ms`.
+21. A partner that changes worker carries the same used share whether its last call timed out or was
+    refused at that moment.
 
 ## Other rules
 - Partners are dealt out in turn to each pool's workers, in the order listed, and those two workers
@@ -119,5 +121,7 @@
 - A partner leaves when the order reaches its new worker, or else when its open call is over. That's
   the time of its entry in the lane history. The reason goes by where it then arrives, and there's
   no entry if that's the worker that it left.
+- However its call ends, a partner that's due to leave goes before its old worker starts another
+  call. If a timeout also moves it to the slow pool, the old worker sends that handover once first.
 - A partner that's between pools gets no entry when a stand-in takes on its handover.
 - Signs of life have luck of their own, so they don't change the delays or losses of other messages.

@@ -143,7 +143,7 @@ pub fn Route.new(
 
 pub fn Route.turn(edit self) { swap(edit @near, edit @far) }
 
-pub fn Route.act(edit self, postings: Postings, now: Time) {
+pub fn Route.run_timers(edit self, postings: Postings, now: Time) {
   // Whatever it sends about the partner goes to the worker that's posted in the other pool.
   claim every i in old @effects.size..@effects.size {
     if @effects[i] is :send(envelope) and envelope.partner == @partner {
@@ -152,8 +152,10 @@ pub fn Route.act(edit self, postings: Postings, now: Time) {
     }
   }
 
-  @near.act(postings, now, edit @effects)
+  @near.run_timers(postings, now, edit @effects)
 }
+
+pub fn Route.start_calls(edit self, now: Time) { @near.start_calls(now, edit @effects) }
 
 pub fn Route.hear_reply(edit self, call: Call, is_accepted: Bool, now: Time) {
   @accepted = proof_only(

@@ -27,7 +27,8 @@ fn Route.take_random_step(edit self, now: Time, edit rng: random.Rng) {
     4..=6 => @offer(now)
     7..=11 => @deliver_to_outbox(which, now)
     12..=19 => @deliver(which, now)
-    20..=25 => @act(Postings.new(), now)
+    20..=22 => @run_timers(Postings.new(), now)
+    23..=25 => @start_calls(now)
     26 => @change_worker(Worker.new(@near.id, restless), now, now)
     else => if @effects.get(which) is some(:call(call)) {
       @hear_reply(call, rng.below(2) == 0, now)

@@ -73,6 +73,23 @@ spec fn Fleet.is_at_last_moment(self, id: WorkerId, call: Call, now: Time) -> Bo
     and now == call.started + call.timeout_ms
 }
 
+spec fn Fleet.is_free_to_leave(self, id: WorkerId, seat: Seat) -> Bool {
+  @pending.has(seat)
+    and @keeper(seat) == id
+    and @workers.get(id) is some(member)
+    and not member.is_in_call(seat.partner)
+}
+
+spec fn Fleet.has_shelved(self, before: Fleet, seat: Seat) -> Bool {
+  @pending.get(seat)?.shelved is some(custody)
+    and before.custody(seat) is some(was)
+    and identical(custody, was)
+}
+
+spec fn Fleet.has_no_overdue_call(self, id: WorkerId, now: Time) -> Bool {
+  @workers.get(id) is some(member) and member.has_no_overdue_call(now)
+}
+
 // Whether the partner is on the shelf with the used share that it had, which counts all of the
 // timeout of a call that was open.
 spec fn Fleet.has_shelved_share(self, before: Fleet, seat: Seat) -> Bool {
@@ -145,7 +162,7 @@ pub fn Fleet.hear_reply(
   @shelve(id, now, edit effects)
 }
 
-// A partner whose call times out here has to wait for its retry, so it isn't called again first.
+// Does everything that's due at a worker.
 pub fn Fleet.act(edit self, id: WorkerId, now: Time, edit effects: List<Effect>) {
   // A partner whose last call times out takes the same share as if it had been refused just then.
   claim every call: Call {
@@ -154,8 +171,13 @@ pub fn Fleet.act(edit self, id: WorkerId, now: Time, edit effects: List<Effect>)
     }
   }
 
-  @workers[id].act(@postings, now, edit effects)
+  // It leaves no call open whose time is up, and no sender idle that a partner could use.
+  claim @has_no_overdue_call(id, now)
+  claim every partner: PartnerId { not @workers[id].could_call(partner, now) }
+
+  @workers[id].run_timers(@postings, now, edit effects)
   @shelve(id, now, edit effects)
+  @workers[id].start_calls(now, edit effects)
 }
 
 pub fn Fleet.restart(edit self, id: WorkerId, now: Time, edit effects: List<Effect>) {
@@ -213,7 +235,27 @@ fn Fleet.obey(
 fn Fleet.shelve(edit self, id: WorkerId, now: Time, edit effects: List<Effect>) {
   claim @has_passed_on(old self)
 
-  for seat in @pending.keys() {
+  // Each partner that's due to leave and has no open call is let go as it is.
+  claim every seat: Seat {
+    if (old self).is_free_to_leave(id, seat) { @has_shelved(old self, seat) }
+  }
+
+  claim if (old self).has_no_overdue_call(id, now) { @has_no_overdue_call(id, now) }
+
+  seats = @pending.keys()
+  for done, seat in seats {
+    invariant @has_passed_on(old self)
+    invariant if (old self).has_no_overdue_call(id, now) { @has_no_overdue_call(id, now) }
+    invariant every other: Seat {
+      if (old self).is_free_to_leave(id, other) {
+        if seats[..done].has(other) {
+          @has_shelved(old self, other)
+        } else {
+          @is_free_to_leave(id, other) and identical(@custody(other), (old self).custody(other))
+        }
+      }
+    }
+
     if @pending[seat].from != id or @pending[seat].shelved is not none { continue }
     custody = @workers[id].release(seat.partner, now) else continue
     to = @postings.worker(seat, @policy)

@@ -192,6 +192,15 @@ test "a partner that goes home as its call times out carries that call's share" 
   expect arrival(a.lanes[2]) == Arrival { at_ms: 14_402, worker: node("fast-1"), carried }
 }
 
+test "a partner whose last strike is a timeout is handed over, though it was due to go home" {
+  var scenario = scene(["a"], :stall, 1)
+  scenario.policy.strikes = 1
+  scenario.events[0].at_ms = 12_100
+  scenario.crashes = [outage("fast-1", 1_000, 9_000), outage("fast-1", 13_100, 60_000)]
+  a = report_of(scenario).partners[0]
+  expect history(a)[1] == "struck_out slow fast-2 slow-1" and arrival(a.lanes[2]).at_ms == 14_102
+}
+
 test "a partner that's let go, and dealt back before it arrives, has no entry" {
   // The order to go home gets to fast-1 at 13,502, in a call that ends after its second crash.
   crashes = [outage("fast-1", 500, 10_000), outage("fast-1", 13_503, 60_000)]

@@ -1,8 +1,9 @@
 // The rules that each delivery worker follows, in either pool.
 //
-// A worker uses no ports. Its host tells it what has happened, and then calls `act`, which it also
-// does at `next_wake`. The host has to save `custodies` and `calls` before it carries out any
-// effects. Nothing else survives a crash, and a saved call then only says what was cut off.
+// A worker uses no ports. Its host tells it what has happened, and then calls `run_timers` and
+// `start_calls`, which it also does at `next_wake`. The host has to save `custodies` and `calls`
+// before it carries out any effects. Nothing else survives a crash, and a saved call then only says
+// what was cut off.
 part worker_terms
 
 import ./accounts { Account, Event }
@@ -85,6 +86,7 @@ pub fn Worker.release(edit self, partner: PartnerId, now: Time) -> Custody? {
     not @custodies.has(partner)
       and (old @custodies).get(partner) is some(before)
       and is_passed_on(before, custody, @policy)
+      and ((old self).is_in_call(partner) or identical(custody, before))
       and @keeps_others(old self, partner)
   } else {
     identical(self, old self)
@@ -198,6 +200,10 @@ pub fn Worker.hear_reply(
   spec is_delivery = is_accepted and (old self).is_awaiting(call, now)
   claim @keeps_events(old self, if is_delivery { call.partner } else { none })
 
+  // A reply at the very limit uses the whole timeout that the call was charged.
+  claim if now == call.started + call.timeout_ms { @keeps_shares(old self) }
+  claim if (old self).is_awaiting(call, now) { not @is_in_call(call.partner) }
+
   // A handover is due as soon as the partner is given up.
   claim @has_scheduled_new_handovers(old self, now)
 
@@ -205,8 +211,55 @@ pub fn Worker.hear_reply(
   @finish(call, if is_accepted { :accepted } else { :refused }, now, edit effects)
 }
 
-// Does everything that's due: ends the calls that have timed out, sends handovers and starts calls.
-pub fn Worker.act(edit self, postings: Postings, now: Time, edit effects: List<Effect>) {
+// Ends the calls that have timed out, and sends the handovers that are due.
+pub fn Worker.run_timers(edit self, postings: Postings, now: Time, edit effects: List<Effect>) {
+  claim (old effects).is_prefix_of(effects)
+  claim @follows(old self) and @keeps_events(old self, none)
+
+  // It leaves no call open whose time is up. Each has used the whole timeout that it was charged.
+  claim @has_no_overdue_call(now) and @keeps_shares(old self)
+  claim every partner, open in @calls { (old @calls).get(partner) == open }
+
+  // Each handover that's new or due is sent, and is due again after `resend_ms`.
+  claim every partner: PartnerId {
+    if @is_leaving(partner) {
+      if (old self).is_leaving(partner) and (old @resend_at)[partner] > now {
+        @resend_at[partner] == (old @resend_at)[partner]
+      } else {
+        @resend_at[partner] == now + @policy.resend_ms
+          and sends_about(partner, effects, old effects.size)
+      }
+    }
+  }
+
+  // It sends nothing else, and makes no call.
+  claim every i in old effects.size..effects.size {
+    match effects[i] {
+      :send(envelope) => @is_handing_over(envelope, postings)
+      :call(_) => false
+      :note(_, _) => true
+    }
+  }
+
+  overdue = @calls.values().filter(call => call.deadline() <= now)
+  for done, call in overdue {
+    invariant every _, open in @calls {
+      now < open.started + open.timeout_ms or overdue[done..].has(open)
+    }
+
+    invariant @follows(old self) and @has_scheduled_new_handovers(old self, now)
+    invariant @keeps_events(old self, none) and adds_only_notes(old effects, effects)
+    invariant @keeps_shares(old self)
+    invariant every partner, open in @calls { (old @calls).get(partner) == open }
+
+    @finish(call, :timed_out, now, edit effects)
+  }
+
+  @send_handovers(postings, now, edit effects)
+}
+
+// Gives out the free senders. This lowers used shares, so a partner that's to leave goes first.
+pub fn Worker.start_calls(edit self, now: Time, edit effects: List<Effect>) {
   claim (old effects).is_prefix_of(effects)
   claim @follows(old self) and @keeps_events(old self, none)
 
@@ -223,53 +276,22 @@ pub fn Worker.act(edit self, postings: Postings, now: Time, edit effects: List<E
     }
   }
 
-  // It leaves no call open whose time is up.
-  claim @has_no_overdue_call(now)
+  claim if (old self).has_no_overdue_call(now) { @has_no_overdue_call(now) }
 
   // It leaves no sender idle that a partner could use.
   claim every partner: PartnerId { not @could_call(partner, now) }
 
-  // Each handover that's new or due is sent, and is due again after `resend_ms`.
-  claim every partner: PartnerId {
-    if @is_leaving(partner) {
-      if (old self).is_leaving(partner) and (old @resend_at)[partner] > now {
-        @resend_at[partner] == (old @resend_at)[partner]
-      } else {
-        @resend_at[partner] == now + @policy.resend_ms
-          and sends_about(partner, effects, old effects.size)
-      }
-    }
-  }
+  // It sends no message, and neither begins a handover nor puts one off.
+  claim every i in old effects.size..effects.size { effects[i] is not :send(_) }
+  claim identical(@resend_at, old @resend_at)
+  claim every partner: PartnerId { @is_leaving(partner) == (old self).is_leaving(partner) }
 
-  // It sends nothing else.
-  claim every i in old effects.size..effects.size {
-    if effects[i] is :send(envelope) { @is_handing_over(envelope, postings) }
-  }
-
-  overdue = @calls.values().filter(call => call.deadline() <= now)
-  for done, call in overdue {
-    invariant every _, open in @calls {
-      now < open.started + open.timeout_ms or overdue[done..].has(open)
-    }
-
-    invariant @follows(old self) and @has_scheduled_new_handovers(old self, now)
-    invariant @keeps_events(old self, none) and adds_only_notes(old effects, effects)
-
-    @finish(call, :timed_out, now, edit effects)
-  }
-
-  @send_handovers(postings, now, edit effects)
-  spec before_calls = self
-  spec handovers = effects
   loop {
-    invariant @has_no_overdue_call(now)
-    invariant @follows(before_calls) and identical(@resend_at, before_calls.resend_at)
-    invariant every partner: PartnerId { @is_leaving(partner) == before_calls.is_leaving(partner) }
-    invariant @keeps_events(old self, none) and handovers.is_prefix_of(effects)
-    invariant every i in old effects.size..effects.size {
-      if effects[i] is :send(envelope) { @is_handing_over(envelope, postings) }
-    }
-
+    invariant if (old self).has_no_overdue_call(now) { @has_no_overdue_call(now) }
+    invariant @follows(old self) and identical(@resend_at, old @resend_at)
+    invariant every partner: PartnerId { @is_leaving(partner) == (old self).is_leaving(partner) }
+    invariant @keeps_events(old self, none) and (old effects).is_prefix_of(effects)
+    invariant every i in old effects.size..effects.size { effects[i] is not :send(_) }
     invariant every Worker.start_call(_, _, _) returned chosen {
       if chosen is some(call) {
         any i in old effects.size..effects.size { effects[i] is :call(made) and made == call }
@@ -281,7 +303,7 @@ pub fn Worker.act(edit self, postings: Postings, now: Time, edit effects: List<E
   }
 }
 
-// When there will next be something to do, if nothing arrives first. Ask just after `act`.
+// When there will next be something to do, if nothing arrives first. Ask after `start_calls`.
 pub fn Worker.next_wake(self, now: Time) -> Time? {
   // The worker doesn't sleep through a resend, a timeout or a moment when it could make a call.
   claim every _, due in @resend_at { result is some(at) and at <= due }

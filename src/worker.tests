@@ -74,7 +74,8 @@ test "a retry waits, and the last strike takes the partner off the worker" {
 
 fn Worker.acts(edit self, now: Time) -> List<Effect> {
   var effects = List<Effect>()
-  @act(Postings.new(), now, edit effects)
+  @run_timers(Postings.new(), now, edit effects)
+  @start_calls(now, edit effects)
   effects
 }
 

@@ -3,7 +3,7 @@
 part of worker
 
 // Whether the partner is ready, and a sender that it may use is free.
-spec fn Worker.could_call(self, partner: PartnerId, now: Time) -> Bool {
+pub spec fn Worker.could_call(self, partner: PartnerId, now: Time) -> Bool {
   senders = if @id.pool == :fast { @policy.fast_senders } else { @policy.slow_senders }
   trials = @calls.values().count(call => call.lane == :trial)
   @custodies.get(partner) is some(custody)
@@ -145,6 +145,18 @@ pub spec fn Worker.keeps_events(self, before: Worker, accepter: PartnerId?) -> B
   }
 }
 
+pub spec fn Worker.keeps_shares(self, before: Worker) -> Bool {
+  every partner, custody in before.custodies {
+    if custody.saved() is some(was) {
+      @custodies.get(partner) is some(kept)
+        and kept.saved() is some(account)
+        and account.used_share == was.used_share
+    }
+  }
+}
+
+pub spec fn Worker.is_in_call(self, partner: PartnerId) -> Bool { @calls.has(partner) }
+
 // Whether the backlog has only grown, by some of the events that were offered.
 pub spec fn has_stored_from(before: Account, after: Account, offered: [Event]) -> Bool {
   after.delivered == before.delivered
@@ -164,7 +176,7 @@ pub spec fn Worker.is_awaiting(self, call: Call, now: Time) -> Bool {
   @calls.get(call.partner) == call and now <= call.started + call.timeout_ms
 }
 
-spec fn Worker.has_no_overdue_call(self, now: Time) -> Bool {
+pub spec fn Worker.has_no_overdue_call(self, now: Time) -> Bool {
   every _, call in @calls { now < call.started + call.timeout_ms }
 }
 
