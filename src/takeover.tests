@@ -8,6 +8,7 @@ import ./scenario { Events, Loss, Partner, Scenario }
 import ./scripts { Phase, Reply }
 import ./show
 import ./simulation
+import ./trace
 
 fn node(name: Str) -> Node { Node.read(name) else panic("it's a node's name") }
 
@@ -207,6 +208,34 @@ test "a partner that's let go, and dealt back before it arrives, has no entry" {
   a = report_of(Scenario { ..scene(["a"], :accept(400), 50), crashes }).partners[0]
   expect history(a) == ["stood_in fast fast-1 fast-2"]
   expect a.events.all(event => event.delay_ms is not none)
+}
+
+fn traced(scenario: Scenario) -> List<Text> {
+  text = trace.trace_text(scenario, simulation.run(scenario))
+  text.lines().map(line => "{line.trim()}")
+}
+
+test "a stand-in is traced as standing in for the home worker, wherever the partner comes from" {
+  var scenario = scene(["a"], :accept(400), 2)
+  scenario.events[0].at_ms = 12_900
+  scenario.crashes = [outage("fast-1", 1_000, 9_000), outage("fast-1", 13_100, 60_000)]
+  if each(false, true) {
+    scenario.policy.fast_workers = 3
+    scenario.crashes.push(outage("fast-2", 1_000, 5_000))
+  }
+
+  expect traced(scenario).has(
+    "16.002s  fast-2  a: stood in for fast-1, and took over 1 event from #2, 0 attempts, "
+      + "0.400s of used share"
+  )
+}
+
+test "a home worker that takes back a partner that it let go is traced with no other name" {
+  var scenario = scene(["a"], :accept(400), 20)
+  scenario.network.partitions.push(outage("fast-1", 500, 4_000))
+  scenario.crashes = [outage("fast-2", 3_300, 60_000)]
+  expect traced(scenario)
+    .has("6.252s  fast-1  a: went home, with 11 events from #10, 0 attempts, 0.400s of used share")
 }
 
 test "signs of life aren't logged, lost or waited for" {
