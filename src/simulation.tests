@@ -37,6 +37,18 @@ pub fn run_in_steps(scenario: Scenario) -> (Run, List<Step>) {
   (watched, steps)
 }
 
+// When the outbox first had each worker down as silent, for src/trace.tests.
+pub fn first_silences(scenario: Scenario) -> Map<WorkerId, Time> {
+  var times = Map<WorkerId, Time>()
+  _ = run_watched(scenario, (world, _) => {
+    for id, watch in world.outbox.roster.watches {
+      if watch.presence == :silent { _ = times.get_or_insert(id, world.now) }
+    }
+  })
+
+  times
+}
+
 fn always_replies(name: Str, reply: Reply) -> Partner {
   Partner { name, script: [Phase { replies: [reply] }] }
 }
