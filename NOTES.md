@@ -46,6 +46,7 @@
     more than `timely_ms`.
 21. A partner that changes worker carries the same used share whether its last call timed out or was
     refused at that moment.
+22. The trace says that a worker stood in only for another worker, and one that went silent.
 
 ## Other rules
 - Partners are dealt out in turn to each pool's workers, in the order listed, and those two workers
@@ -123,5 +124,7 @@
   no entry if that's the worker that it left.
 - However its call ends, a partner that's due to leave goes before its old worker starts another
   call. If a timeout also moves it to the slow pool, the old worker sends that handover once first.
+- In the trace, "stood in for" names the partner's home worker in that pool, wherever it came from.
+  "Went home from" names the worker that let it go, and it's just "went home" if that was the home.
 - A partner that's between pools gets no entry when a stand-in takes on its handover.
 - Signs of life have luck of their own, so they don't change the delays or losses of other messages.

@@ -437,7 +437,7 @@ fn Auditor.check_adoption(edit self, id: Size, node: Node, change: Transfer) {
   @check_taking(id, node, change.carried)
 
   reason = @reason_to_go(id, node)
-  expect change.is_home == (reason == :went_home)
+  expect change.is_home() == (reason == :went_home)
   edit partner = @partners[id]
   partner.last_change().reason = reason
   if change.from == change.to {

@@ -276,8 +276,8 @@ fn transfer(
   to: WorkerId,
   policy: Policy,
 ) -> Transfer? {
-  is_home = to == protocol.home(seat.partner, seat.pool, policy)
-  Transfer { from, to, is_home, carried: worker.carried(try custody.account()) }
+  home = protocol.home(seat.partner, seat.pool, policy)
+  Transfer { from, to, home, carried: worker.carried(try custody.account()) }
 }
 
 fn send(from: WorkerId, to: Node, partner: PartnerId, take message: Message) -> Effect {

@@ -74,8 +74,10 @@ pub data Envelope { from: Node, to: Node, partner: PartnerId, message: Message }
 // The state of an account as it leaves a worker or reaches one.
 pub data Carried { next_event: Int, backlog: Size, attempts: Size, used_share_ms: Int }
 
-// A partner's change of worker within a pool.
-pub data Transfer { from: WorkerId, to: WorkerId, is_home: Bool, carried: Carried }
+// A partner's change of worker within a pool. A worker may take back one that it let go itself.
+pub data Transfer { from: WorkerId, to: WorkerId, home: WorkerId, carried: Carried }
+
+pub fn Transfer.is_home(self) -> Bool { @to == @home }
 
 // What a worker tells its log about a partner.
 pub type Note =

@@ -136,7 +136,7 @@ fn PartnerReport.add_note(edit self, note: Note, worker: Node, at_ms: Time) {
 }
 
 fn PartnerReport.change_of_worker(self, transfer: Transfer, at_ms: Time) -> LaneChange {
-  reason: Reason = if transfer.is_home { :went_home } else { :stood_in }
+  reason: Reason = if transfer.is_home() { :went_home } else { :stood_in }
   LaneChange { at_ms, lane: @lane(), worker: :worker(transfer.from), reason }
 }
 

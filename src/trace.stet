@@ -36,9 +36,13 @@ fn describe_note(note: Note) -> Text {
     :let_go(change) =>
       "leaving for {Node.worker(change.to)} with {show.carried_words(change.carried)}"
     :adopted(change) => {
-      (from, carried) = (Node.worker(change.from), show.carried_words(change.carried))
-      if change.is_home { return "went home from {from}, with {carried}" }
-      "stood in for {from}, and took over {carried}"
+      carried = show.carried_words(change.carried)
+      if not change.is_home() {
+        return "stood in for {Node.worker(change.home)}, and took over {carried}"
+      }
+
+      from = if change.from == change.home { "" } else { " from {Node.worker(change.from)}" }
+      "went home{from}, with {carried}"
     }
     :adopted_handover(from) => "took on the handover that {Node.worker(from)} was sending"
   }
