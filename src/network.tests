@@ -1,3 +1,5 @@
+import random
+import ./drawn { covers }
 import ./protocol { WorkerId }
 
 fn stored(partner: PartnerId) -> Envelope {
@@ -38,4 +40,19 @@ test "a partition loses what's sent or would arrive during it" {
   due = [89, 90, 149, 150].flat_map(now => network.arrivals(stored(0), now))
   expect due == [99, 100, 160]
   expect due.map(at => network.is_cut(stored(0), at)) == [false, true, false]
+}
+
+test "two nodes are parted just when a partition covers either, however those overlap" (seed: Int) {
+  var rng = random.new(seed)
+  nodes = [stored(0).from, stored(0).to, Node.worker(WorkerId { pool: :slow, number: 1 })]
+  partitions = List.filled_by(rng.below(20), _ => {
+    Outage { node: nodes[rng.below(3)], at_ms: rng.below(40), for_ms: rng.between(1, 15) }
+  })
+
+  network = Network.new(Conditions { partitions })
+  (from, to) = (nodes[rng.below(3)], nodes[rng.below(3)])
+  for time in 0..60 {
+    expect network.parts(from, to, time)
+      == (covers(partitions, from, time) or covers(partitions, to, time))
+  }
 }

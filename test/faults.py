@@ -3,10 +3,11 @@
 # a like one, by the processor time that it takes.
 import json
 import os
+import random
 import resource
 import subprocess
 
-MINUTE, WEEK_MINUTES = 60_000, 10_080
+MINUTE, DAY, WEEK_MINUTES = 60_000, 86_400_000, 10_080
 
 
 # Partner i has `count` events, from i times `apart_ms`.
@@ -43,3 +44,23 @@ flaps = [{"node": "slow-1", "at_ms": i * MINUTE, "for_ms": 1_000} for i in range
 report = check_partitions("a week of partitions", healthy(40, 100, WEEK_MINUTES, MINUTE), flaps)
 assert report.startswith("After 604743.954s: 403,200 of 403,200 events delivered")
 assert " 100,800 lost messages" in report
+
+# It's the same whichever nodes they cut off, whenever they are and however they overlap. Signs of
+# life meet partitions too.
+rng = random.Random(1)
+day = healthy(40, 100, DAY // MINUTE, MINUTE)
+for name, from_ms, to_ms, longest_ms in [
+    ("scattered", 0, DAY, 1_000),
+    ("overlapping", 0, MINUTE, MINUTE),
+    ("after the run's end", 2 * DAY, 3 * DAY, DAY),
+]:
+    outages = [
+        {
+            "node": rng.choice(["outbox", "fast-1", "fast-2", "slow-1"]),
+            "at_ms": rng.randint(from_ms, to_ms),
+            "for_ms": rng.randint(1, longest_ms),
+        }
+        for _ in range(10_000)
+    ]
+    for policy in [{}, {"takeover_ms": 3_000}]:
+        check_partitions(f"{name} partitions, with {policy}", {**day, "policy": policy}, outages)
