@@ -20,14 +20,35 @@ pub data Conditions {
   partitions: List<Outage> = [],
 } where min_delay_ms <= max_delay_ms, "min_delay_ms is above max_delay_ms"
 
+// When one node's partitions start, and when they end. Each list is sorted by itself.
+type Partitions { starts: List<Time> = [], ends: List<Time> = [] }
+
+// They may overlap, so this asks whether more have started than have ended.
+fn Partitions.covers(self, time: Time) -> Bool {
+  @starts.partition_point(at => at <= time) > @ends.partition_point(at => at <= time)
+}
+
 pub type Network {
   conditions: Conditions,
+  partitions: Map<Node, Partitions>,
   rng: random.Rng,
   to_lose: Map<(MessageKind?, PartnerId), Int> = Map(),
 }
 
 pub fn Network.new(conditions: Conditions) -> Network {
-  Network { conditions, rng: random.new(conditions.seed) }
+  var partitions = Map<Node, Partitions>()
+  for outage in conditions.partitions {
+    edit own = partitions.get_or_insert(outage.node, Partitions {})
+    own.starts.push(outage.at_ms)
+    own.ends.push(outage.end())
+  }
+
+  for _, edit own in partitions {
+    own.starts.sort()
+    own.ends.sort()
+  }
+
+  Network { conditions, partitions, rng: random.new(conditions.seed) }
 }
 
 // Loses at least the next `count` messages of this kind about this partner.
@@ -69,9 +90,11 @@ pub fn Network.is_cut(self, envelope: Envelope, time: Time) -> Bool {
 }
 
 pub fn Network.parts(self, from: Node, to: Node, time: Time) -> Bool {
-  @conditions.partitions.any(partition => {
-    (partition.node == from or partition.node == to) and partition.at_ms <= time < partition.end()
-  })
+  not @partitions.is_empty() and (@is_partitioned(from, time) or @is_partitioned(to, time))
+}
+
+fn Network.is_partitioned(self, node: Node, time: Time) -> Bool {
+  @partitions.get(node) is some(own) and own.covers(time)
 }
 
 fn happens(percent: Percent, edit rng: random.Rng) -> Bool { rng.below(100) < percent }
