@@ -64,3 +64,17 @@ for name, from_ms, to_ms, longest_ms in [
     ]
     for policy in [{}, {"takeover_ms": 3_000}]:
         check_partitions(f"{name} partitions, with {policy}", {**day, "policy": policy}, outages)
+
+
+def check_loss(name, scenario, percent):
+    return check(name, {**scenario, "network": {"loss_percent": percent}}, scenario)
+
+
+down = {
+    **healthy(10_000, 1_000, 2, DAY),
+    "policy": {"takeover_ms": 1_000},
+    "crashes": [{"node": "fast-1", "at_ms": 10_000, "for_ms": DAY}],
+}
+report = check_loss("loss while a worker is down", down, 1)
+assert report.startswith("After 96399.051s: 20,000 of 20,000 events delivered")
+assert " 846 lost messages" in report
