@@ -1,6 +1,6 @@
 #!/usr/bin/env python3
 # Checks that faults don't make the built program, $PROGRAM, much slower. Each run is compared with
-# a like one, by the processor time that it takes.
+# like ones, by the processor time that it takes.
 import json
 import os
 import random
@@ -28,9 +28,14 @@ def run(scenario):
     return after.ru_utime + after.ru_stime - before.ru_utime - before.ru_stime, report
 
 
-# Returns the scenario's report. Each time is the better of two, since the machine may be busy.
-def check(name, scenario, like):
-    (plain, _), (seconds, report) = (min(run(each), run(each)) for each in (like, scenario))
+# The better of two runs, since the machine may be busy.
+def best(scenario):
+    return min(run(scenario), run(scenario))
+
+
+# The scenario may take twice as long as the others together. Returns its report.
+def check(name, scenario, *others):
+    (seconds, report), plain = best(scenario), sum(best(other)[0] for other in others)
     assert seconds <= 2 * plain, f"{name}: {seconds:.2f} s, against {plain:.2f} s"
     return report
 
@@ -66,8 +71,8 @@ for name, from_ms, to_ms, longest_ms in [
         check_partitions(f"{name} partitions, with {policy}", {**day, "policy": policy}, outages)
 
 
-def check_loss(name, scenario, percent):
-    return check(name, {**scenario, "network": {"loss_percent": percent}}, scenario)
+def lossy(scenario, percent):
+    return {**scenario, "network": {**scenario.get("network", {}), "loss_percent": percent}}
 
 
 down = {
@@ -75,6 +80,27 @@ down = {
     "policy": {"takeover_ms": 1_000},
     "crashes": [{"node": "fast-1", "at_ms": 10_000, "for_ms": DAY}],
 }
-report = check_loss("loss while a worker is down", down, 1)
+report = check("loss while a worker is down", lossy(down, 1), down)
 assert report.startswith("After 96399.051s: 20,000 of 20,000 events delivered")
 assert " 846 lost messages" in report
+
+# Loss costs no more for many idle partners than for one, so long as it moves none of them. Here each
+# pool has at most one worker in reach, which heavy loss often makes silent.
+one = healthy(1, 0, 2, 2 * DAY)
+many = {**one, "partners": healthy(5_000, 0, 1, 0)["partners"]}
+for fast_workers, slow_workers, node, is_crash in [
+    (2, 1, "fast-1", True),
+    (2, 1, "fast-2", False),
+    (1, 2, "slow-1", False),
+    (1, 1, "slow-1", True),
+    (1, 1, None, True),
+]:
+    outages = [{"node": node, "at_ms": 0, "for_ms": 3 * DAY}] if node else []
+    fields = {
+        "policy": {"takeover_ms": 1_000, "fast_workers": fast_workers, "slow_workers": slow_workers},
+        **({"crashes": outages} if is_crash else {"network": {"partitions": outages}}),
+    }
+    for percent in [1, 40]:
+        crowded, sparse = {**many, **fields}, {**one, **fields}
+        name = f"{percent}% loss, with {node or 'nobody'} out"
+        check(name, lossy(crowded, percent), crowded, lossy(sparse, percent))
