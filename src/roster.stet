@@ -23,9 +23,22 @@ pub type Roster {
   pub readonly order_at: Map<Seat, Time> = Map(),  // When to send each order that's unanswered.
   pub readonly order_count: Size = 0,              // How many orders it has given in all.
   pub readonly check_at: Time? = none,
+
+  // On a lossy network, checks and silences are frequent, and most move nobody. These two save
+  // going through all the partners to find that out.
+  emptied: Set<WorkerId> = Set(),   // Their partners were dealt out, and they've had none since.
+  replaced: Set<WorkerId> = Set(),  // Their own partners were dealt out, and have yet to go home.
 }
   // A partner is away from home only if that worker went silent, and hasn't had its partners back.
   claim every seat, posting in @postings.latest { @may_post(seat, posting.worker_number) }
+  claim every seat, posting in @postings.latest {
+    home = protocol.home(seat.partner, seat.pool, @policy)
+    posting.worker_number == home.number or @replaced.has(home)
+  }
+
+  claim every seat: Seat {
+    seat.partner >= @partners or not @emptied.has(@postings.worker(seat, @policy))
+  }
 
   // Only a check finds a worker silent.
   claim every method except [check] {
@@ -81,6 +94,18 @@ pub fn Roster.hear_sign_of_life(edit self, id: WorkerId, now: Time) {
   :back(since) = @watches[id].presence else return
   if now - since < takeover_ms { return }
 
+  if @replaced.has(id) { @send_home(id, now) }
+  @watches[id].presence = :present
+}
+
+fn Roster.send_home(edit self, id: WorkerId, now: Time) {
+  claim identical(@watches, old @watches) and @policy == old @policy and @partners == old @partners
+  claim every seat: Seat {
+    is_own = protocol.home(seat.partner, seat.pool, @policy) == id
+    @postings.worker(seat, @policy)
+      == if is_own { id } else { (old @postings).worker(seat, @policy) }
+  }
+
   for partner in 0..@partners {
     invariant every seat: Seat {
       is_done = seat.partner < partner and protocol.home(seat.partner, seat.pool, @policy) == id
@@ -93,7 +118,7 @@ pub fn Roster.hear_sign_of_life(edit self, id: WorkerId, now: Time) {
     if @postings.worker(seat, @policy) != id { @post(seat, id.number, now) }
   }
 
-  @watches[id].presence = :present
+  @replaced.swap_remove(id)
 }
 
 // Finds the workers that have gone silent, and deals out the partners of all that are.
@@ -146,12 +171,16 @@ fn Roster.deal(edit self, pool: Pool, now: Time) {
   claim @has_dealt(old @postings) and @is_dealt(pool)
   claim identical(@watches, old @watches) and @policy == old @policy and @partners == old @partners
 
+  to_empty =
+    @watches.keys().filter(id => id.pool == pool and @is_silent(id) and not @emptied.has(id))
+  if to_empty.is_empty() { return }
+
   var stand_ins = List<Int>()
   for number in 1..=@policy.workers(pool) {
     if not @is_silent(WorkerId { pool, number }) { stand_ins.push(number) }
   }
 
-  if stand_ins.is_empty() or not @watches.any((_, watch) => watch.presence == :silent) { return }
+  if stand_ins.is_empty() { return }
 
   var dealt = Map<WorkerId, Size>()  // How many of each silent worker's partners.
   for partner in 0..@partners {
@@ -169,6 +198,8 @@ fn Roster.deal(edit self, pool: Pool, now: Time) {
     dealt[from] = turn + 1
     @post(seat, stand_ins[turn % stand_ins.size], now)
   }
+
+  @emptied.extend(to_empty)
 }
 
 fn Roster.post(edit self, seat: Seat, worker_number: Int, now: Time) {
@@ -184,6 +215,9 @@ fn Roster.post(edit self, seat: Seat, worker_number: Int, now: Time) {
   }
 
   @postings.post(seat, worker_number, @postings.order(seat) + 1)
+  @emptied.swap_remove(WorkerId { pool: seat.pool, number: worker_number })
+  home = protocol.home(seat.partner, seat.pool, @policy)
+  if worker_number != home.number { @replaced.add(home) }
   @order_at[seat] = now
   @order_count += 1
 }

@@ -84,8 +84,8 @@ report = check("loss while a worker is down", lossy(down, 1), down)
 assert report.startswith("After 96399.051s: 20,000 of 20,000 events delivered")
 assert " 846 lost messages" in report
 
-# Loss costs no more for many idle partners than for one, so long as it moves none of them. Here each
-# pool has at most one worker in reach, which heavy loss often makes silent.
+# Loss costs no more for many idle partners than for one, so long as it moves none of them. Here
+# each pool has at most one worker in reach, which heavy loss often makes silent.
 one = healthy(1, 0, 2, 2 * DAY)
 many = {**one, "partners": healthy(5_000, 0, 1, 0)["partners"]}
 for fast_workers, slow_workers, node, is_crash in [
@@ -96,11 +96,9 @@ for fast_workers, slow_workers, node, is_crash in [
     (1, 1, None, True),
 ]:
     outages = [{"node": node, "at_ms": 0, "for_ms": 3 * DAY}] if node else []
-    fields = {
-        "policy": {"takeover_ms": 1_000, "fast_workers": fast_workers, "slow_workers": slow_workers},
-        **({"crashes": outages} if is_crash else {"network": {"partitions": outages}}),
-    }
+    faults = {"crashes": outages} if is_crash else {"network": {"partitions": outages}}
+    policy = {"takeover_ms": 1_000, "fast_workers": fast_workers, "slow_workers": slow_workers}
+    crowded, sparse = ({**each, **faults, "policy": policy} for each in (many, one))
     for percent in [1, 40]:
-        crowded, sparse = {**many, **fields}, {**one, **fields}
         name = f"{percent}% loss, with {node or 'nobody'} out"
         check(name, lossy(crowded, percent), crowded, lossy(sparse, percent))
