@@ -1,14 +1,7 @@
 # Notes
 
 ## Open questions
-1. Should a partner's `timeout_ms` let it hold a fast sender for longer than `fast_timeout_ms`? It
-   doesn't. The ticket puts it "in place of the usual timeout", but doesn't name rule 9, which keeps
-   a stalled app from holding up healthy ones. So a longer timeout applies only in the slow pool. By
-   default, an app that takes 12 s and has a `timeout_ms` of 15000 times out three times in the fast
-   pool, and then gets its events in the slow one.
-2. Should there be a limit on what a second cut-off call in a row costs? There's none. It uses the
-   whole timeout that it was given (rule 13), so after two crashes of a slow worker, a partner with
-   a `timeout_ms` of an hour goes behind the busy ones there until each has sent for an hour.
+None.
 
 ## Rules that must always hold
 1. A slow partner never takes a sender that's reserved for healthy ones.

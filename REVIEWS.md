@@ -1,4 +1,6 @@
 # Reviews
+The three bugs below have since been fixed, and question 7 changed the rule on clearing strikes. The
+owner left the other questions as the program answers them, and README.md warns of each.
 
 ## 2027-01-08, at c76303d
 I found no wrong answer, lost event or panic. I found two bugs of speed, both in large scenarios.
