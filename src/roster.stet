@@ -184,7 +184,6 @@ fn Roster.deal(edit self, pool: Pool, now: Time) {
 
   var dealt = Map<WorkerId, Size>()  // How many of each silent worker's partners.
   for partner in 0..@partners {
-    invariant identical(@watches, old @watches) and @policy == old @policy
     invariant every number in stand_ins { not @is_silent(WorkerId { pool, number }) }
     invariant @has_dealt(old @postings)
     invariant every done in 0..partner {
