@@ -23,7 +23,7 @@ pub type Standing {
   pub readonly cooldown_ms: Millis = 0,
   pub readonly cooldown_ends: Time = 0,
 
-  // The count and the total of `since_strike`.
+  // The count and the total of `since_strike`, for the average that clears the strikes.
   calls_since_strike: Size = 0,
   ms_since_strike: Int = 0,
 
@@ -83,22 +83,19 @@ pub fn Standing.record(edit self, outcome: Outcome, took_ms: Int, policy: Policy
     @strikes == old @strikes + if was_timely { 0 } else { 1 }
   }
 
-  // A run does take them all away if the calls since the oldest average `timely_ms` or less, and
-  // never if they average more. A return always does.
+  // A run takes them all away if the calls since the oldest average `timely_ms` or less, and never
+  // if they average more.
   spec calls = old @since_strike + [took_ms]
   claim if old @lane == :fast {
     is_quick = calls.sum() <= calls.size * policy.timely_ms
     is_cleared = was_timely and old @run + 1 >= policy.timely_run and is_quick
-    @strikes
-        == (if is_cleared {
-          0
-        } else {
-          old @strikes + if was_timely { 0 } else { 1 }
-        })
+    earned = if was_timely { 0 } else { 1 }
+    @strikes == (if is_cleared { 0 } else { old @strikes + earned })
       and @run == (if was_timely { old @run + 1 } else { 0 })
       and (@strikes == 0 or @since_strike == calls)
   }
 
+  // A return clears them, whatever the average.
   claim if old @lane != :fast and @lane == :fast { @strikes == 0 }
 
   timely = is_timely(outcome, took_ms, policy)

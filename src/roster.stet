@@ -31,6 +31,8 @@ pub type Roster {
 }
   // A partner is away from home only if that worker went silent, and hasn't had its partners back.
   claim every seat, posting in @postings.latest { @may_post(seat, posting.worker_number) }
+
+  // Neither of those sets hides a partner that has to be moved.
   claim every seat, posting in @postings.latest {
     home = protocol.home(seat.partner, seat.pool, @policy)
     posting.worker_number == home.number or @replaced.has(home)
