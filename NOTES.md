@@ -4,48 +4,41 @@
 None.
 
 ## Rules that must always hold
-1. A slow partner never takes a sender that's reserved for healthy ones.
-2. A partner gets its events in order, and none is lost or skipped. The outbox keeps an event until
-   a worker has stored it.
+1. A slow partner never takes a sender that's reserved for healthy ones. It's slow from the reply
+   that earns its last allowed strike.
+2. A partner gets its events in order, and none is lost, skipped or given up on. The outbox keeps an
+   event until a worker has stored it. It's retried until the run ends, and those behind it wait.
 3. A repeated notification carries the same event number as the first.
-4. Moving a partner changes nothing about its backlog, its retry count or its used share.
-5. A partner is never served by two workers at once, and never left with none, whatever crashes
-   or is lost.
-6. A partner returns to the fast pool only after the required run of timely replies.
-7. A free sender goes to the ready partner that has used the least of its share. It never stays
-   idle while a partner that could use it is ready.
-8. Among equal shares, nobody is served ahead of a partner that has been ready longer and could use
-   that sender.
-9. A partner is slow from the reply that earns its last allowed strike. Until then it uses one fast
-   sender at a time, for no longer than the fast timeout, whatever its `timeout_ms`.
-10. Trials run in the slow pool. A trial waits for a cooldown, ends at the first bad reply, and may
-    use only a set number of a worker's senders.
-11. A crash loses a worker's calls and timers, and it comes back with what it saved, less any
-    partners that it has lost since. Without `takeover_ms`, its partners wait for it.
-12. No event is given up on. It's retried until the run ends, and the events behind it wait.
-13. A call that a crash cuts off never adds to its partner's used share, in either pool and however
-    long the worker is down, unless the partner's call before it was cut off too. Then it always
-    uses the whole timeout that it was given.
-14. No run has more than 5,000,000 events.
-15. A partner never has two calls open. It changes worker only once its call has ended or the
-    timeout that the call was given has passed. A call that a crash cut off counts only once.
-16. A takeover or a return changes nothing about a partner's lane, backlog, retry count, used share,
-    wait, strikes, average, run, cooldown or trial. No limit on senders or trials grows for it.
-17. A worker only ever stands in for one of its own pool that went silent.
-18. A fault may delay a takeover or a return, but never strands a partner.
-19. No call stays open longer than its partner's `timeout_ms`, which stays with the partner through
-    moves, crashes and takeovers.
-20. A partner in the fast lane keeps its strikes while its calls since the oldest of them average
-    more than `timely_ms`.
-21. A partner that changes worker carries the same used share whether its last call timed out or was
-    refused at that moment.
-22. The trace says that a worker stood in only for another worker, and one that went silent.
+4. A partner that changes worker keeps its backlog, retry count, used share, wait and `timeout_ms`.
+   The share is the same whether its last call timed out or was refused at that moment. Within a
+   pool, it also keeps its lane, strikes, average, run, cooldown and trial.
+5. A partner never has two workers serving it or two calls open, and is never left with no worker,
+   whatever crashes or is lost. It changes worker only once its call has ended or the timeout that
+   the call was given has passed. A fault may delay that change, but never strands the partner.
+6. A partner returns to the fast pool only after the required run of timely replies in a trial.
+   Trials run in the slow pool. Each waits for a cooldown, ends at the first bad reply, and may use
+   only a set number of a worker's senders.
+7. A partner in the fast lane keeps its strikes while its calls since the oldest of them average
+   more than `timely_ms`.
+8. Of the ready partners that could use a free sender, it goes to the one with the least used share,
+   and among equal shares to the one that has been ready longest. It never stays idle while there is
+   such a partner.
+9. No call stays open longer than its partner's `timeout_ms`, and no call in the fast pool longer
+   than the fast timeout.
+10. A crash loses a worker's calls and timers, and it comes back with what it saved, less any
+    partners that it has lost since.
+11. A call that a crash cuts off counts only once. It never adds to its partner's used share, in
+    either pool and however long the worker is down, unless the partner's call before it was cut off
+    too. Then it always uses the whole timeout that it was given.
+12. A worker stands in only for another of its own pool that went silent, and the trace never says
+    otherwise. No limit on senders or trials grows for a takeover or a return.
+13. No run has more than 5,000,000 events.
 
 ## Other rules
 - Partners are dealt out in turn to each pool's workers, in the order listed, and those two workers
   are their homes. Shares are equal, and are fair among one worker's partners, not across a pool.
-- A partner has one call open at a time. It hears a notification when the call starts, even if the
-  call then times out, so every attempt after the first counts as a repeat.
+- A partner hears a notification when the call starts, even if the call then times out, so every
+  attempt after the first counts as a repeat.
 - Used share is how far a partner's sending time is ahead of the least served busy partner's on its
   worker. It's worked out as each call starts, and the busy partners are those that are then in a
   call. The one that's called counts as at most one timeout of the pool ahead, whatever its own
@@ -53,14 +46,11 @@ None.
 - A call that ends adds its whole length to the used share, even if it outlasts the pool's timeout.
 - A partner is ready from the moment that it has an event at its worker, no open call and no retry
   left to wait for. Time with nothing to send doesn't count.
-- A wait isn't restarted by further or repeated events, a move, a crash or waiting for a trial
-  sender. A partner whose call a crash cut off is ready from the same moment as before that call.
-- Of partners with equal shares that became ready in the same millisecond, the one listed first in
-  `partners` goes first.
+- A wait goes on while the partner has no trial sender. A partner whose call a crash cut off is
+  ready from the same moment as before that call.
 - A worker has all of a millisecond's events before it gives out a sender, even with no network
   delay. A partner that's being moved can't use a sender until its handover has been taken.
-- A call that a crash cuts off is an attempt. It's no strike, but the run of timely replies starts
-  again. The report's pool time counts it up to the crash.
+- The report's pool time counts a call that a crash cut off up to the crash.
 - Timely replies from before a trial don't count toward it. Trials are real deliveries, with the
   same timeout as the partner's other slow calls, so a partner with no events stays where it is.
 - A partner that's due a trial goes on with ordinary slow calls until a trial sender is free. One
@@ -68,7 +58,7 @@ None.
 - Partners that are due a trial don't queue for one. A trial begins for whichever of them is next
   called while a trial sender is free.
 - The average that clears strikes isn't rounded. It has the call that earned the oldest strike and
-  the reply that's being judged, and none that a crash cut off. It survives crashes.
+  the reply that's being judged.
 - A return clears the strikes, whatever the average, and the next cooldown is the shortest again.
 - A reply at the very limit is in time, for both `timely_ms` and a timeout.
 - A crash comes before anything else in its millisecond, so it cuts off a call that would end then.
@@ -109,9 +99,8 @@ None.
 - The outbox sends the new worker an order for each partner, and repeats it every `resend_ms` until
   it's answered. Orders and their answers count as lost messages, which the trace calls `takeover`.
   `losses` can't name them.
-- Every worker can reach the shared storage, even in a partition. A return goes through it as a
-  takeover does, so it has no handovers to lose. Workers also read there who serves a partner in
-  the other pool.
+- A return goes through the shared storage as a takeover does, so it has no handovers to lose.
+  Workers also read there who serves a partner in the other pool.
 - A partner leaves when the order reaches its new worker, or else when its open call is over. That's
   the time of its entry in the lane history. The reason goes by where it then arrives, and there's
   no entry if that's the worker that it left.
