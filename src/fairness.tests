@@ -2,18 +2,48 @@
 // know nothing of how shares are counted, so they can't repeat a mistake in that rule.
 import random
 import ./drawn { healthy_scenario, quiet_then_rush }
-import ./network { Outage }
+import ./network { Conditions, Outage }
 import ./policy { Policy, Pool }
 import ./protocol { Node, WorkerId }
-import ./report { Report }
+import ./results { report_of }
 import ./scenario { Events, Scenario }
+import ./scenes { app, one_fast_sender, outage, scene }
 import ./scripts { Phase, Reply }
-import ./simulation
+
+test "busy partners get the same sending time, however long their calls take" {
+  partners = [
+    app("a", [:accept(20)]),
+    app("b", [:accept(70)]),
+    app("c", [:accept(150)]),
+    app("d", [:accept(500)]),
+  ]
+  senders = each(1, 2, 3)
+  policy = Policy { fast_workers: 1, fast_senders: senders }
+  scenario = scene(partners, count: 3_000, policy: policy)
+  report = report_of(Scenario { ..scenario, network: Conditions {}, until_ms: 60_000 })
+
+  // Each is within one longest call of an equal share.
+  for partner in report.partners {
+    expect (partner.fast_sending_ms - 60_000 * senders / 4).abs() <= 500
+  }
+}
+
+test "once stalled partners are moved, a healthy one doesn't wait for them" {
+  partners = [app("ann", [:accept(50)])] + ["x", "y", "z"].map(name => app(name, [:stall]))
+  var scenario = scene(partners, policy: one_fast_sender, delay_ms: 10)
+  scenario.events[0] = Events { ..scenario.events[0], at_ms: 20_000, count: 100, every_ms: 300 }
+  scenario.crashes = [outage("slow-1", 30_000, 10_000)]
+  expect report_of(scenario).partners[0].events.all(event => event.delay_ms == 60)
+
+  // With no slow lane, it does.
+  together = Scenario { ..scenario, policy: Policy { ..scenario.policy, strikes: 1_000_000 } }
+  expect report_of(together).partners[0].events.any(event => (event.delay_ms else 0) > 2_000)
+}
 
 test "a healthy partner's wait has a limit, however long it has been sending" (seed: Int) {
   scenario = quiet_then_rush(seed)
   policy = scenario.policy
-  steady = Report(scenario, simulation.run(scenario)).partners[0]
+  steady = report_of(scenario).partners[0]
   starts = steady.events.map(event => event.notifications[0].at_ms)
 
   // Between two of its calls, each of the others gets at most three timeouts of sending time.
@@ -31,7 +61,7 @@ test "partners that are always busy stay within one call of each other" (seed: I
     Events { partner: partner.name, invoice: "", count: 1_000 }
   })
 
-  report = Report(scenario, simulation.run(scenario))
+  report = report_of(scenario)
   times = report.partners.map(partner => partner.fast_sending_ms).sorted()
   expect times[0] > 0 and times[times.size - 1] - times[0] <= scenario.policy.fast_timeout_ms
 }
@@ -45,8 +75,7 @@ test "a stalled partner's longer timeout costs the healthy ones nothing" (seed: 
 
   var patient = copy usual
   patient.partners[0].timeout_ms = each(101, 1_000_000_000_000)
-  expect Report(patient, simulation.run(patient)).partners[1..]
-    == Report(usual, simulation.run(usual)).partners[1..]
+  expect report_of(patient).partners[1..] == report_of(usual).partners[1..]
 }
 
 test "no app whose calls average more than timely_ms stays among the healthy ones" (seed: Int) {
@@ -65,7 +94,7 @@ test "no app whose calls average more than timely_ms stays among the healthy one
   replies = lengths.map(ms => if ms == 1_000 { Reply.stall } else { Reply.accept(ms) })
   scenario.partners[0].script = [Phase { replies }]
   scenario.events = [Events { partner: "p0", invoice: "", count: 3_000 }]
-  app = Report(scenario, simulation.run(scenario)).partners[0]
+  app = report_of(scenario).partners[0]
   expect app.lanes.any(change => change.lane == :slow)
 }
 
@@ -112,7 +141,7 @@ test "a healthy partner whose call was cut off is called within a round of the r
   pool = each(Pool.all)
   var rng = random.new(seed)
   scenario = Scenario { ..rush_in(pool, edit rng), crashes: crashes_in(pool, edit rng) }
-  events = Report(scenario, simulation.run(scenario)).partners.flat_map(partner => partner.events)
+  events = report_of(scenario).partners.flat_map(partner => partner.events)
   cut_off = events.filter(event => event.notifications[0].ending == :cut_off)
   expect not cut_off.is_empty()
   for event in cut_off {
@@ -134,7 +163,7 @@ test "stalled partners can't keep the senders of a worker that keeps crashing" (
 
   // No stalled call lasts until its timeout, but the others are served before the third crash.
   scenario.until_ms = scenario.crashes[2].at_ms
-  for healthy in Report(scenario, simulation.run(scenario)).partners[senders..] {
+  for healthy in report_of(scenario).partners[senders..] {
     expect healthy.events.count(event => event.delay_ms is not none) >= 5
   }
 }

@@ -6,8 +6,9 @@ import ./network { Conditions, Network, Outage }
 import ./policy { Policy, Pool }
 import ./postings { Seat }
 import ./protocol { Node, WorkerId }
-import ./report { Report }
+import ./results { report_of }
 import ./scenario { Events, Scenario }
+import ./scenes
 import ./simulation
 
 type Listener {
@@ -135,14 +136,7 @@ test "silence counts from the last sign of life to arrive, though later ones ove
   scenario.policy = Policy { resend_ms: 100, takeover_ms: 600 }
   scenario.events.clear()
   scenario.crashes.clear()
-  partitions = List.filled_by(6, i => {
-    Outage {
-      node: :worker(WorkerId { pool: :fast, number: 1 }),
-      at_ms: 2_500 * i + 901,
-      for_ms: 900,
-    }
-  })
-
+  partitions = List.filled_by(6, i => scenes.outage("fast-1", 2_500 * i + 901, 900))
   scenario.network = Conditions { seed: each(0..20), max_delay_ms: 200, partitions }
   check_orders(scenario)
 }
@@ -172,7 +166,7 @@ test "with one fault, a takeover needs at most two resends and the network's del
   silent_at = fault.at_ms + delay_ms + takeover_ms
   limit = silent_at + policy.fast_timeout_ms + 2 * policy.resend_ms + delay_ms
   scenario.until_ms = limit
-  for partner in Report(scenario, simulation.run(scenario)).partners {
+  for partner in report_of(scenario).partners {
     if partner.lanes[0].worker != first { continue }
     expect partner.lanes.size == 2 and partner.lanes[1].arrival is not none
   }

@@ -1,54 +1,20 @@
 // Whole runs with `takeover_ms`, as their reports show them.
 import ./drawn { random_scenario }
-import ./network { Conditions, Outage }
+import ./network { Conditions }
 import ./policy { Policy }
-import ./protocol { Carried, Node }
-import ./report { Arrival, LaneChange, Notification, PartnerReport, Report }
-import ./scenario { Events, Loss, Partner, Scenario }
+import ./protocol { Carried }
+import ./report { Arrival }
+import ./results { arrival, calls, history, is_sent, report_of, trace_of }
+import ./scenario { Events, Loss, Scenario }
+import ./scenes { app, node, outage, scene, takeover_in_3s }
 import ./scripts { Phase, Reply }
 import ./show
 import ./simulation
-import ./trace
-
-fn node(name: Str) -> Node { Node.read(name) else panic("it's a node's name") }
-
-pub fn outage(name: Str, at_ms: Int, for_ms: Int) -> Outage {
-  Outage { node: node(name), at_ms, for_ms }
-}
-
-// Each partner always gives this reply, and has `count` events. A message takes 1 ms.
-fn scene(names: [Str], reply: Reply, count: Int, every_ms: Int = 0) -> Scenario {
-  Scenario {
-    partners: names.map(name => Partner { name, script: [Phase { replies: [reply] }] }),
-    events: names.map(partner => Events { partner, invoice: "INV-1", count, every_ms }),
-    policy: Policy { takeover_ms: 3_000 },
-    network: Conditions { min_delay_ms: 1, max_delay_ms: 1 },
-  }
-}
-
-pub fn report_of(scenario: Scenario) -> Report { Report(scenario, simulation.run(scenario)) }
-
-pub fn calls(partner: PartnerReport) -> List<Notification> {
-  partner.events.flat_map(event => event.notifications)
-}
-
-// Each entry after the first, as its reason, its lane and its two workers.
-pub fn history(partner: PartnerReport) -> List<Text> {
-  partner.lanes[1..].map(change => {
-    to = change.arrival?.worker.text() else "-"
-    "{change.reason.name} {change.lane.name} {change.worker} {to}"
-  })
-}
-
-pub fn arrival(change: LaneChange) -> Arrival { change.arrival else panic("the move is over") }
-
-pub fn is_sent(call: Notification, worker: Str, from_ms: Int, to_ms: Int) -> Bool {
-  call.worker == node(worker) and from_ms <= call.at_ms <= to_ms
-}
 
 fn two_steady_partners(down_ms: Int) -> Scenario {
+  partners = [app("a", [:accept(50)]), app("b", [:accept(50)])]
   crashes = [outage("fast-1", 10_500, down_ms)]
-  Scenario { ..scene(["a", "b"], :accept(50), 60, 1_000), crashes }
+  Scenario { ..scene(partners, count: 60, every_ms: 1_000, policy: takeover_in_3s), crashes }
 }
 
 test "another worker stands in for one that's down, until it has been back for a while" {
@@ -72,8 +38,9 @@ test "nobody stands in for a short crash, or without the setting" {
 }
 
 test "a stand-in with no partners of its own goes on with the strikes, attempts and share" {
-  crashes = [outage("fast-1", 500, 60_000)]
-  a = report_of(Scenario { ..scene(["a"], :refuse(100), 1), crashes }).partners[0]
+  var scenario = scene([app("a", [:refuse(100)])], policy: takeover_in_3s)
+  scenario.crashes = [outage("fast-1", 500, 60_000)]
+  a = report_of(scenario).partners[0]
   expect is_sent(calls(a)[0], "fast-1", 1, 1) and is_sent(calls(a)[1], "fast-1", 301, 301)
   expect is_sent(calls(a)[2], "fast-2", 3_250, 4_250)
   expect history(a)[..2] == ["stood_in fast fast-1 fast-2", "struck_out slow fast-2 slow-1"]
@@ -84,7 +51,7 @@ test "a stand-in with no partners of its own goes on with the strikes, attempts 
 }
 
 test "a worker that's only cut off goes on calling until it loses the partner" {
-  var scenario = scene(["a"], :accept(400), 20)
+  var scenario = scene([app("a", [:accept(400)])], count: 20, policy: takeover_in_3s)
   scenario.network.partitions.push(outage("fast-1", 500, 60_000))
   a = report_of(scenario).partners[0]
   sent = calls(a)
@@ -95,7 +62,7 @@ test "a worker that's only cut off goes on calling until it loses the partner" {
 }
 
 test "a takeover waits for the timeout of a call that's saved as open" {
-  var scenario = scene(["a"], :accept(50), 1)
+  var scenario = scene([app("a", [:accept(50)])], policy: takeover_in_3s)
   scenario.policy.fast_timeout_ms = 8_000
   scenario.events[0].at_ms = 1_000
   scenario.crashes.push(outage("fast-1", 1_010, 20_000))
@@ -108,8 +75,8 @@ test "a takeover waits for the timeout of a call that's saved as open" {
 }
 
 test "a stand-in that goes silent has all of its partners dealt out" {
-  var scenario =
-    scene(["p1", "p2", "p3", "p4", "p5", "p6", "p7", "p8", "p9"], :accept(50), 30, 1_000)
+  nine = List.filled_by(9, i => app("p{i + 1}", [:accept(50)]))
+  var scenario = scene(nine, count: 30, every_ms: 1_000, policy: takeover_in_3s)
   scenario.policy.fast_workers = 3
   scenario.crashes = [outage("fast-1", 10_500, 60_000), outage("fast-2", 20_500, 60_000)]
   partners = report_of(scenario).partners
@@ -120,7 +87,7 @@ test "a stand-in that goes silent has all of its partners dealt out" {
 
 test "a move to a silent worker ends at its stand-in, or waits if there's none" {
   (slow_workers, to, from_ms) = each((2, "slow-2", 3_000), (1, "slow-1", 100_000))
-  var scenario = scene(["a"], :stall, 1)
+  var scenario = scene([app("a", [:stall])], policy: takeover_in_3s)
   scenario.policy = Policy { ..scenario.policy, slow_workers, strikes: 1 }
   scenario.crashes.push(outage("slow-1", 0, 100_000))
   a = report_of(scenario).partners[0]
@@ -134,8 +101,9 @@ test "a move to a silent worker ends at its stand-in, or waits if there's none" 
 }
 
 test "nobody goes silent for a crash of the outbox" {
-  crashes = [outage("outbox", 500, 10_000)]
-  report = report_of(Scenario { ..scene(["a"], :accept(400), 50), crashes })
+  var scenario = scene([app("a", [:accept(400)])], count: 50, policy: takeover_in_3s)
+  scenario.crashes = [outage("outbox", 500, 10_000)]
+  report = report_of(scenario)
   a = report.partners[0]
   expect history(a).is_empty() and calls(a).size == 50
   for i, call in calls(a) { expect is_sent(call, "fast-1", 400 * i + 1, 400 * i + 1) }
@@ -143,7 +111,7 @@ test "nobody goes silent for a crash of the outbox" {
 }
 
 test "a stand-in finishes a handover that a silent worker began" {
-  var scenario = scene(["a"], :stall, 1)
+  var scenario = scene([app("a", [:stall])], policy: takeover_in_3s)
   scenario.policy.strikes = 1
   scenario.losses.push(Loss { message: :handover, partner: "a" })
   scenario.crashes.push(outage("fast-1", 2_100, 60_000))
@@ -153,7 +121,8 @@ test "a stand-in finishes a handover that a silent worker began" {
 }
 
 test "a partner that passes its trial enters the fast pool at a stand-in, and later goes home" {
-  var scenario = scene(["a"], :accept(50), 40, 1_000)
+  var scenario =
+    scene([app("a", [:accept(50)])], count: 40, every_ms: 1_000, policy: takeover_in_3s)
   scenario.policy.strikes = 1
   scenario.partners[0].script = [
     Phase { replies: [:refuse(50)] },
@@ -169,8 +138,9 @@ test "a partner that passes its trial enters the fast pool at a stand-in, and la
 }
 
 test "a partner that's never idle goes home as its call ends" {
-  crashes = [outage("fast-1", 500, 10_000)]
-  a = report_of(Scenario { ..scene(["a"], :accept(400), 50), crashes }).partners[0]
+  var scenario = scene([app("a", [:accept(400)])], count: 50, policy: takeover_in_3s)
+  scenario.crashes = [outage("fast-1", 500, 10_000)]
+  a = report_of(scenario).partners[0]
   last_away = calls(a).last_where(call => call.worker == node("fast-2")) else panic("it stood in")
   expect last_away.at_ms <= 13_502 and a.lanes[2].at_ms == last_away.at_ms + 400
   expect arrival(a.lanes[2]).at_ms == a.lanes[2].at_ms + 1
@@ -178,8 +148,8 @@ test "a partner that's never idle goes home as its call ends" {
 }
 
 test "a partner that goes home as its call times out carries that call's share" {
-  var scenario = scene(["a", "b"], :accept(400), 2)
-  scenario.partners[0].script = [Phase { replies: [each(Reply.refuse(2_000), :stall)] }]
+  partners = [app("a", [each(Reply.refuse(2_000), :stall)]), app("b", [:accept(400)])]
+  var scenario = scene(partners, policy: takeover_in_3s)
   scenario.events = [
     Events { partner: "a", invoice: "INV-1", at_ms: 12_100 },
     Events { partner: "b", invoice: "INV-2", at_ms: 12_000, count: 2 },
@@ -194,7 +164,7 @@ test "a partner that goes home as its call times out carries that call's share" 
 }
 
 test "a partner whose last strike is a timeout is handed over, though it was due to go home" {
-  var scenario = scene(["a"], :stall, 1)
+  var scenario = scene([app("a", [:stall])], policy: takeover_in_3s)
   scenario.policy.strikes = 1
   scenario.events[0].at_ms = 12_100
   scenario.crashes = [outage("fast-1", 1_000, 9_000), outage("fast-1", 13_100, 60_000)]
@@ -204,19 +174,15 @@ test "a partner whose last strike is a timeout is handed over, though it was due
 
 test "a partner that's let go, and dealt back before it arrives, has no entry" {
   // The order to go home gets to fast-1 at 13,502, in a call that ends after its second crash.
-  crashes = [outage("fast-1", 500, 10_000), outage("fast-1", 13_503, 60_000)]
-  a = report_of(Scenario { ..scene(["a"], :accept(400), 50), crashes }).partners[0]
+  var scenario = scene([app("a", [:accept(400)])], count: 50, policy: takeover_in_3s)
+  scenario.crashes = [outage("fast-1", 500, 10_000), outage("fast-1", 13_503, 60_000)]
+  a = report_of(scenario).partners[0]
   expect history(a) == ["stood_in fast fast-1 fast-2"]
   expect a.events.all(event => event.delay_ms is not none)
 }
 
-fn traced(scenario: Scenario) -> List<Text> {
-  text = trace.trace_text(scenario, simulation.run(scenario))
-  text.lines().map(line => "{line.trim()}")
-}
-
 test "a stand-in is traced as standing in for the home worker, wherever the partner comes from" {
-  var scenario = scene(["a"], :accept(400), 2)
+  var scenario = scene([app("a", [:accept(400)])], count: 2, policy: takeover_in_3s)
   scenario.events[0].at_ms = 12_900
   scenario.crashes = [outage("fast-1", 1_000, 9_000), outage("fast-1", 13_100, 60_000)]
   if each(false, true) {
@@ -224,22 +190,22 @@ test "a stand-in is traced as standing in for the home worker, wherever the part
     scenario.crashes.push(outage("fast-2", 1_000, 5_000))
   }
 
-  expect traced(scenario).has(
+  expect trace_of(scenario).has(
     "16.002s  fast-2  a: stood in for fast-1, and took over 1 event from #2, 0 attempts, "
       + "0.400s of used share"
   )
 }
 
 test "a home worker that takes back a partner that it let go is traced with no other name" {
-  var scenario = scene(["a"], :accept(400), 20)
+  var scenario = scene([app("a", [:accept(400)])], count: 20, policy: takeover_in_3s)
   scenario.network.partitions.push(outage("fast-1", 500, 4_000))
   scenario.crashes = [outage("fast-2", 3_300, 60_000)]
-  expect traced(scenario)
+  expect trace_of(scenario)
     .has("6.252s  fast-1  a: went home, with 11 events from #10, 0 attempts, 0.400s of used share")
 }
 
 test "signs of life aren't logged, lost or waited for" {
-  var scenario = scene(["a"], :accept(50), 1)
+  var scenario = scene([app("a", [:accept(50)])], policy: takeover_in_3s)
   scenario.network.partitions.push(outage("fast-2", 0, 60_000))
   run = simulation.run(scenario)
   expect run.ended_at == 51 and run == simulation.run(Scenario { ..scenario, policy: Policy {} })
@@ -254,7 +220,8 @@ test "with no faults and a fixed delay, the setting changes nothing" (seed: Int,
 }
 
 test "the signs of life in a long quiet time cost nothing, whether they're heard or lost" {
-  var scenario = scene(["a"], :accept(50), 2, 1_000_000_000_000)
+  var scenario =
+    scene([app("a", [:accept(50)])], count: 2, every_ms: 1_000_000_000_000, policy: takeover_in_3s)
   scenario.network.partitions.push(outage("fast-1", 1_000, 400_000_000_000))
   scenario.crashes.push(outage("outbox", 500_000_000_000, 400_000_000_000))
   a = report_of(scenario).partners[0]
