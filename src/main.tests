@@ -20,8 +20,8 @@ const stuck = """
   }
   """
 
-fn with_tool(scene: fn()) {
-  scenarios.run(main, autostart: false, files: [("outage.json", outage.utf8_lossy())], scene)
+fn with_tool(commands: fn()) {
+  scenarios.run(main, autostart: false, files: [("outage.json", outage.utf8_lossy())], commands)
 }
 
 test "the example's report, which only a new seed changes" with scenarios {
@@ -68,7 +68,7 @@ const accepts = `{"name": "a", "script": [{"replies": [{"accept": 50}]}]}`
 const stalls = `{"name": "b", "script": [{"replies": ["stall"]}]}`
 
 // A scenario with these other fields. There's one fast sender, and a message takes 1 ms.
-fn scene(fields: Str, partners: Str = accepts) -> Text {
+fn with_fields(fields: Str, partners: Str = accepts) -> Text {
   settings = `"policy": {"fast_workers": 1, "fast_senders": 1}, "network": {"max_delay_ms": 1}`
   "\{\"partners\": [{partners}], {settings}, {fields}}"
 }
@@ -78,7 +78,7 @@ test "finished work is headed by its last delivery, though the run goes on" with
     `"crashes": [{"node": "slow-1", "at_ms": 0, "for_ms": 7200000}]`,
     `"losses": [{"message": "stored", "partner": "a", "count": 100000}]`,
   )
-  input = scene(`"events": [{"partner": "a", "invoice": ""}], ` + fault)
+  input = with_fields(`"events": [{"partner": "a", "invoice": ""}], ` + fault)
   with_tool(() => {
     expect run_command("", input: input).stdout.starts_with("After 0.051s: 1 of 1 event delivered")
     expect run_command("--format json", input: input).stdout.starts_with(`{"ended_ms":3600000,`)
@@ -88,13 +88,13 @@ test "finished work is headed by its last delivery, though the run goes on" with
 test "work that's partly done is headed by the run's end" with scenarios {
   events = `"events": [{"partner": "a", "invoice": ""}, {"partner": "b", "invoice": ""}]`
   with_tool(() => {
-    expect run_command("", input: scene(events, "{accepts}, {stalls}")).stdout
+    expect run_command("", input: with_fields(events, "{accepts}, {stalls}")).stdout
       .starts_with("After 3600.000s: 1 of 2 events delivered")
   })
 }
 
 test "a report with no events is headed by the run's end" with scenarios {
-  input = scene(`"events": [{"partner": "a", "invoice": "", "at_ms": 701}], "until_ms": 700`)
+  input = with_fields(`"events": [{"partner": "a", "invoice": "", "at_ms": 701}], "until_ms": 700`)
   with_tool(() => {
     expect run_command("", input: input).stdout.starts_with("After 0.700s: 0 of 0 events delivered")
   })
@@ -104,7 +104,7 @@ test "a series of any length runs if the run stops early" with scenarios {
   count = each(1_000_000_000, 9_000_000_000_000_000_000)
   series = `{"partner": "a", "invoice": "", "every_ms": 1000, "count": ` + "{count}}"
   with_tool(() => {
-    expect run_command("", input: scene("\"events\": [{series}], \"until_ms\": 2500")).stdout
+    expect run_command("", input: with_fields("\"events\": [{series}], \"until_ms\": 2500")).stdout
       .starts_with("After 2.051s: 3 of 3 events delivered")
   })
 }

@@ -1,12 +1,10 @@
-import ./network { Conditions, Outage }
+import ./network { Conditions }
 import ./policy { Policy }
 import ./postings { Posting, Seat }
-import ./report { Report }
+import ./results { report_of }
 import ./scenario { Events, Loss, Partner }
-import ./scripts { Phase, Reply }
-
-const fast_1: Node = :worker(WorkerId { pool: :fast, number: 1 })
-const slow_1: Node = :worker(WorkerId { pool: :slow, number: 1 })
+import ./scenes { app, one_fast_sender, outage, scene, starts_badly }
+import ./scripts { Phase }
 
 // A journal entry, a message that's due at a node, which may be down or out of reach, or a new
 // order that the outbox has decided on.
@@ -49,25 +47,11 @@ pub fn first_silences(scenario: Scenario) -> Map<WorkerId, Time> {
   times
 }
 
-fn always_replies(name: Str, reply: Reply) -> Partner {
-  Partner { name, script: [Phase { replies: [reply] }] }
-}
-
 // It stalls for the first 8 seconds, and then takes 100 ms.
 fn recovers(name: Str) -> Partner {
   Partner {
     name,
     script: [Phase { replies: [:stall] }, Phase { from_ms: 8_000, replies: [:accept(100)] }],
-  }
-}
-
-// Each partner has `count` events at time 0, there's one fast sender, and a message takes 10 ms.
-fn scene(partners: [Partner], count: Int) -> Scenario {
-  Scenario {
-    partners,
-    events: partners.map(partner => Events { partner: partner.name, invoice: "INV-1", count }),
-    policy: Policy { fast_workers: 1, fast_senders: 1 },
-    network: Conditions { min_delay_ms: 10, max_delay_ms: 10 },
   }
 }
 
@@ -81,7 +65,8 @@ fn Run.story(self) -> List<Text> {
 }
 
 test "a stalled partner is moved, tried and brought back" {
-  expect run(scene([recovers("ann")], 6)).story() == [
+  scenario = scene([recovers("ann")], count: 6, policy: one_fast_sender, delay_ms: 10)
+  expect run(scenario).story() == [
     "10 fast 1/1",
     "2210 fast 1/2",
     "4610 fast 1/3",
@@ -100,64 +85,64 @@ test "lost handovers and receipts only delay a move" {
     Loss { message: :handover, partner: "ann", count: 4 },
     Loss { message: :receipt, partner: "ann", count: 1_000 },
   ]
-  story = run(Scenario { ..scene([recovers("ann")], 4), losses }).story()
+  scenario = scene([recovers("ann")], count: 4, policy: one_fast_sender, delay_ms: 10)
+  story = run(Scenario { ..scenario, losses }).story()
   expect story[3..]
     == ["7620 slow 1/4", "19220 trial 1/5", "19320 trial 2/1", "19420 trial 3/1", "19530 fast 4/1"]
 }
 
 test "a move survives a crash of both of its workers" {
-  crashes = [
-    Outage { node: slow_1, at_ms: 6_000, for_ms: 2_000 },
-    Outage { node: fast_1, at_ms: 6_700, for_ms: 2_300 },
-  ]
-  story = run(Scenario { ..scene([recovers("ann")], 2), crashes }).story()
+  crashes = [outage("slow-1", 6_000, 2_000), outage("fast-1", 6_700, 2_300)]
+  scenario = scene([recovers("ann")], count: 2, policy: one_fast_sender, delay_ms: 10)
+  story = run(Scenario { ..scenario, crashes }).story()
   expect story[3..] == ["9010 slow 1/4", "9110 slow 2/1"]
 }
 
 test "overlapping crashes keep a worker down until the last ends, and then its call is repeated" {
-  crashes = [
-    Outage { node: fast_1, at_ms: 50, for_ms: 100 },
-    Outage { node: fast_1, at_ms: 60, for_ms: 440 },
-  ]
-  expect run(Scenario { ..scene([always_replies("ann", :accept(100))], 2), crashes }).story()
+  crashes = [outage("fast-1", 50, 100), outage("fast-1", 60, 440)]
+  scenario = scene([app("ann", [:accept(100)])], count: 2, policy: one_fast_sender, delay_ms: 10)
+  expect run(Scenario { ..scenario, crashes }).story()
     == ["10 fast 1/1", "500 fast 1/2", "600 fast 2/1"]
 }
 
 test "the outbox offers its events as soon as it's back from a crash" {
   scenario = Scenario {
-    ..scene([always_replies("ann", :accept(100))], 1),
+    ..scene([app("ann", [:accept(100)])], policy: one_fast_sender, delay_ms: 10),
     losses: [Loss { message: :events, partner: "ann" }],
   }
 
   expect run(scenario).story() == ["260 fast 1/1"]
 
-  crashes = [Outage { node: :outbox, at_ms: 20, for_ms: 30 }]
+  crashes = [outage("outbox", 20, 30)]
   expect run(Scenario { ..scenario, crashes }).story() == ["60 fast 1/1"]
 }
 
 test "a reply at the very deadline counts, and one after it doesn't" {
-  expect run(scene([always_replies("ann", :accept(2_000))], 1)).story() == ["10 fast 1/1"]
-  expect run(scene([always_replies("ann", :accept(2_001))], 1)).calls().size == 4
+  in_time = scene([app("ann", [:accept(2_000)])], policy: one_fast_sender, delay_ms: 10)
+  expect run(in_time).story() == ["10 fast 1/1"]
+
+  late = scene([app("ann", [:accept(2_001)])], policy: one_fast_sender, delay_ms: 10)
+  expect run(late).calls().size == 4
 }
 
 test "a run stops at its deadline if a partner never recovers" {
-  expect run(Scenario { ..scene([always_replies("ann", :stall)], 1), until_ms: 9_000 }).ended_at
-    == 9_000
-  expect run(scene([always_replies("ann", :accept(5))], 1)).ended_at == 15
-  expect run(scene([], 1)) == Run { journal: [], ended_at: 0 }
+  stalled = scene([app("ann", [:stall])], policy: one_fast_sender, delay_ms: 10)
+  expect run(Scenario { ..stalled, until_ms: 9_000 }).ended_at == 9_000
+
+  healthy = scene([app("ann", [:accept(5)])], policy: one_fast_sender, delay_ms: 10)
+  expect run(healthy).ended_at == 15
+  expect run(scene([], policy: one_fast_sender, delay_ms: 10)) == Run { journal: [], ended_at: 0 }
 }
 
-fn steady(name: Str) -> Partner { always_replies(name, :accept(400)) }
+fn steady(name: Str) -> Partner { app(name, [:accept(400)]) }
 
 const abc: List<Partner> = [steady("a"), steady("b"), steady("c")]
 
 // Each event is a partner's name and a time. There's one fast sender, and a message takes 1 ms.
 fn contest(events: [(Text, Int)], partners: [Partner] = abc) -> Scenario {
   Scenario {
-    partners,
+    ..scene(partners, policy: one_fast_sender),
     events: events.map(((partner, at_ms)) => Events { partner, invoice: "INV-1", at_ms }),
-    policy: Policy { fast_workers: 1, fast_senders: 1 },
-    network: Conditions { min_delay_ms: 1, max_delay_ms: 1 },
   }
 }
 
@@ -196,9 +181,7 @@ test "partners that became ready together go in the order listed" {
   expect turns(contest([("a", 0), ("c", 10), ("b", 10)])) == "a 1, b 401, c 801"
 }
 
-fn refuses_first(name: Str) -> Partner {
-  Partner { name, script: [Phase { replies: [:refuse(400), :accept(400)] }] }
-}
+fn refuses_first(name: Str) -> Partner { app(name, [:refuse(400), :accept(400)]) }
 
 test "a retry's wait counts from when it's due" {
   partners = [steady("a"), refuses_first("b"), steady("c")]  // b's retry is due at 1,101.
@@ -211,22 +194,14 @@ test "a retry's wait counts from when it's due" {
 test "a move doesn't restart a wait" {
   // Each is moved for its first reply, and c holds the slow sender until 5,601. The retries of b
   // and a are due at 1,001 and 1,401, but b's handover arrives only at 1,802.
-  c = Partner { name: "c", script: [Phase { replies: [:refuse(400), :accept(5_000)] }] }
+  c = app("c", [:refuse(400), :accept(5_000)])
   scenario = Scenario {
     ..contest([("c", 0), ("b", 10), ("a", 20)], [refuses_first("a"), refuses_first("b"), c]),
-    policy: Policy { fast_workers: 1, fast_senders: 1, slow_senders: 1, strikes: 1 },
+    policy: Policy { ..one_fast_sender, slow_senders: 1, strikes: 1 },
     losses: [Loss { message: :handover, partner: "b", count: 4 }],
   }
 
   expect turns(scenario) == "c 1, b 401, c 601, a 801, b 5601, a 6001"
-}
-
-// It refuses at once for the first 200 ms, and then accepts after this long.
-fn starts_badly(name: Str, reply_ms: Int) -> Partner {
-  Partner {
-    name,
-    script: [Phase { replies: [:refuse(0)] }, Phase { from_ms: 200, replies: [:accept(reply_ms)] }],
-  }
 }
 
 test "waiting for a trial sender doesn't restart a wait" {
@@ -234,10 +209,10 @@ test "waiting for a trial sender doesn't restart a wait" {
   // other sender, and a, which is ready at 321, has to wait too. Neither a nor b has used any
   // share.
   partners = [
-    starts_badly("a", 0),
-    starts_badly("b", 0),
-    starts_badly("c", 400),
-    starts_badly("d", 900),
+    starts_badly("a", refuse_ms: 0, accept_ms: 0),
+    starts_badly("b", refuse_ms: 0, accept_ms: 0),
+    starts_badly("c", refuse_ms: 0, accept_ms: 400),
+    starts_badly("d", refuse_ms: 0, accept_ms: 900),
   ]
   scenario = Scenario {
     ..contest([("b", 0), ("c", 100), ("d", 110), ("a", 120), ("b", 305)], partners),
@@ -248,30 +223,25 @@ test "waiting for a trial sender doesn't restart a wait" {
 }
 
 test "a crash doesn't restart a wait" {
-  crashes = [Outage { node: fast_1, at_ms: 395, for_ms: 105 }]
+  crashes = [outage("fast-1", 395, 105)]
   expect turns(Scenario { ..contest([("a", 0), ("c", 10), ("b", 390)]), crashes })
     == "a 1, a 500, c 900, b 1300"
 }
 
 test "a partner whose call was cut off has been ready since before that call" {
   // a's first call uses the whole timeout, as b's does when it's cut off for the second time.
-  partners = [always_replies("a", :accept(2_000)), steady("b")]
-  crashes = [
-    Outage { node: fast_1, at_ms: 3_050, for_ms: 10 },
-    Outage { node: fast_1, at_ms: 3_200, for_ms: 100 },
-  ]
+  partners = [app("a", [:accept(2_000)]), steady("b")]
+  crashes = [outage("fast-1", 3_050, 10), outage("fast-1", 3_200, 100)]
   expect turns(Scenario { ..contest([("a", 0), ("b", 3_000), ("a", 3_100)], partners), crashes })
     == "a 1, b 3001, b 3060, b 3300, a 3700"
 }
 
 test "a call that's cut off doesn't cost a partner its turn, however long the worker is down" {
   (for_ms, expected) = each((1, [1, 11, 2_511, 5_011]), (5_000, [1, 5_010, 7_510, 10_010]))
-  partners = List.filled_by(100, i => always_replies("h{i}", :accept(50)))
+  partners = List.filled_by(100, i => app("h{i}", [:accept(50)]))
   scenario = Scenario {
-    ..contest([], partners),
-    events: partners.map(partner => Events { partner: partner.name, invoice: "", count: 100 }),
-    policy: Policy { fast_workers: 1 },
-    crashes: [Outage { node: fast_1, at_ms: 10, for_ms }],
+    ..scene(partners, count: 100, policy: Policy { fast_workers: 1 }),
+    crashes: [outage("fast-1", 10, for_ms)],
   }
 
   starts = run(scenario).calls().filter(call => call.partner == 0).map(call => call.started)
@@ -279,16 +249,16 @@ test "a call that's cut off doesn't cost a partner its turn, however long the wo
 }
 
 test "a second call in a row that's cut off uses its whole timeout" {
-  partners = [always_replies("a", :stall), always_replies("b", :accept(50))]
-  crashes = [100, 200].map(at_ms => Outage { node: fast_1, at_ms, for_ms: 10 })
+  partners = [app("a", [:stall]), app("b", [:accept(50)])]
+  crashes = [100, 200].map(at_ms => outage("fast-1", at_ms, 10))
   expect turns(Scenario { ..contest([("a", 0), ("b", 0)], partners), crashes })
     .starts_with("a 1, a 110, b 210, a 260, ")
 }
 
 test "a call that's cut off is free again once another has ended" {
-  partners = [always_replies("a", :accept(50)), always_replies("b", :accept(50))]
+  partners = [app("a", [:accept(50)]), app("b", [:accept(50)])]
   scenario = contest([("a", 0), ("a", 0), ("b", 0), ("b", 0)], partners)
-  crashes = [10, 130].map(at_ms => Outage { node: fast_1, at_ms, for_ms: 10 })
+  crashes = [10, 130].map(at_ms => outage("fast-1", at_ms, 10))
   expect turns(Scenario { ..scenario, crashes }) == "a 1, a 20, b 70, a 120, a 140, b 190"
 }
 
@@ -299,7 +269,7 @@ test "a stream of newcomers doesn't pass over a partner that's waiting" {
 
   later = List.filled_by(99, i => "q{i + 1} {801 + 400 * i}").join(", ")
   expect turns(scenario) == "q0 1, w 401, {later}"
-  expect Report.new(scenario, run(scenario)).partners[100].events[0].delay_ms == 791
+  expect report_of(scenario).partners[100].events[0].delay_ms == 791
 }
 
 test "an event that takes no time to arrive ties with a retry that's due in that millisecond" {
@@ -314,16 +284,15 @@ test "an event that takes no time to arrive ties with a retry that's due in that
 test "using a sender that nobody else wanted doesn't shut a partner out of a later rush" {
   // For ten minutes there's a sender to spare. a is always in a call, and b makes a short one just
   // as each of a's begins. Then b and c each get a backlog.
-  partners = [steady("a"), always_replies("b", :accept(50)), always_replies("c", :accept(50))]
+  partners = [steady("a"), app("b", [:accept(50)]), app("c", [:accept(50)])]
   scenario = Scenario {
-    ..contest([], partners),
+    ..scene(partners, policy: Policy { fast_workers: 1 }),
     events: [
       Events { partner: "a", invoice: "", at_ms: 10, count: 1_600 },
       Events { partner: "b", invoice: "", count: 1_500, every_ms: 400 },
       Events { partner: "b", invoice: "", at_ms: 600_000, count: 12_000 },
       Events { partner: "c", invoice: "", at_ms: 600_000, count: 12_000 },
     ],
-    policy: Policy { fast_workers: 1 },
   }
 
   starts = run(scenario).calls().filter(call => call.partner == 0).map(call => call.started)
