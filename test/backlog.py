@@ -1,10 +1,7 @@
 #!/usr/bin/env python3
 # Checks that nothing in the built program, $PROGRAM, gets much slower when a backlog is long. Each
 # run is compared with a plain one of the same size, by the processor time that it takes.
-import json
-import os
-import resource
-import subprocess
+from timing import timed_run
 
 EVENTS = 200_000
 HEALTHY = [{"accept": 100}]
@@ -18,11 +15,9 @@ def seconds_for(replies, **fields):
         "until_ms": 10**12,
         **fields,
     }
-    before = resource.getrusage(resource.RUSAGE_CHILDREN)
-    report = subprocess.check_output([os.environ["PROGRAM"]], input=json.dumps(scenario), text=True)
-    after = resource.getrusage(resource.RUSAGE_CHILDREN)
+    seconds, report = timed_run(scenario)
     assert f"{EVENTS:,} of {EVENTS:,} events delivered" in report
-    return after.ru_utime + after.ru_stime - before.ru_utime - before.ru_stime
+    return seconds
 
 
 plain = seconds_for(HEALTHY)

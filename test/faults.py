@@ -1,11 +1,9 @@
 #!/usr/bin/env python3
 # Checks that faults don't make the built program, $PROGRAM, much slower. Each run is compared with
 # like ones, by the processor time that it takes.
-import json
-import os
 import random
-import resource
-import subprocess
+
+from timing import timed_run
 
 MINUTE, DAY, WEEK_MINUTES = 60_000, 86_400_000, 10_080
 
@@ -21,16 +19,9 @@ def healthy(partners, apart_ms, count, every_ms):
     }
 
 
-def run(scenario):
-    before = resource.getrusage(resource.RUSAGE_CHILDREN)
-    report = subprocess.check_output([os.environ["PROGRAM"]], input=json.dumps(scenario), text=True)
-    after = resource.getrusage(resource.RUSAGE_CHILDREN)
-    return after.ru_utime + after.ru_stime - before.ru_utime - before.ru_stime, report
-
-
 # The better of two runs, since the machine may be busy.
 def best(scenario):
-    return min(run(scenario), run(scenario))
+    return min(timed_run(scenario), timed_run(scenario))
 
 
 # The scenario may take twice as long as the others together. Returns its report.
