@@ -142,6 +142,29 @@ fn with_settings(settings: Str) -> Text {
     + `"network": {"max_delay_ms": 1}}`
 }
 
+test "a setting may equal the one that limits it, but not be above it" with scenarios {
+  (name, most, limit) = each(
+    ("cooldown_ms", 300_000, "max_cooldown_ms"),
+    ("retry_ms", 30_000, "max_retry_ms"),
+    ("fast_timeout_ms", 10_000, "slow_timeout_ms"),
+  )
+  stderr = "slow-lanes: \"policy\": {name} is above {limit}\n"
+  with_tool(() => {
+    expect run_command("", input: with_settings("\"{name}\": {most + 1}"))
+      == CommandResult { exit_code: 1, stderr }
+    expect run_command("", input: with_settings("\"{name}\": {most}")).stdout
+      .starts_with("After 0.051s: 1 of 1")
+  })
+}
+
+test "a partner's name can't be blank" with scenarios {
+  stderr = "slow-lanes: \"partners[0].name\": can't be blank\n"
+  with_tool(() => {
+    expect run_command("", input: with_settings("").replace(`"a"`, `" "`))
+      == CommandResult { exit_code: 1, stderr }
+  })
+}
+
 test "takeover_ms is refused outside its limits, by name" with scenarios {
   (refused, allowed) = each(
     (`"takeover_ms": 501`, `"takeover_ms": 502`),

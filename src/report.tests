@@ -1,8 +1,8 @@
 import ./policy { Policy }
 import ./protocol { MessageKind }
-import ./results { report_of }
+import ./results { report_of, text_of }
 import ./scenario { Loss }
-import ./scenes { app, node, outage, scene }
+import ./scenes { app, node, one_strike, outage, scene }
 
 // One bad reply moves a partner, and one timely reply brings it back.
 const quick_moves = Policy { strikes: 1, timely_run: 1, cooldown_ms: 1 }
@@ -66,6 +66,14 @@ test "each lost message is counted once, and a duplicate isn't a loss" {
   expect report.partners[0].lanes[1].lost_handovers == if message == :handover { 3 } else { 0 }
 }
 
+test "scripted losses that overlap take the same messages" {
+  var scenario = scene([app("a", [:stall])], policy: one_strike)
+  scenario.losses = [2, 3].map(count => Loss { message: :handover, partner: "a", count })
+  text = text_of(Scenario { ..scenario, until_ms: 3_000 })
+  expect text.contains(" 2.001s  slow  fast-1  got its last strike; 3 handovers lost\n")
+  expect text.contains(" 2.752s        slow-1  took over ")
+}
+
 test "each copy of a message that reaches a worker while it's down is lost" {
   var scenario = scene([app("ann", [:accept(50)])], policy: quick_moves, delay_ms: 10)
   scenario.crashes.push(outage("slow-1", 0, 100))
@@ -82,6 +90,14 @@ test "a call that a crash cut off is reported, and its time counts until the cra
   expect ann.events[0].notifications.map(sent => sent.ending) == [:cut_off, :accepted]
   expect ann.events.map(event => event.delay_ms) == [250, 350]
   expect report.crashes == 1 and ann.fast_sending_ms == 240
+}
+
+test "crashes that touch count as one" {
+  crashes = [outage("fast-1", 51, 100), outage("fast-1", 151, 100)]
+  expect text_of(Scenario { ..scene([app("a", [:accept(50)])]), crashes }).lines()[..2] == [
+    "After 0.301s: 1 of 1 event delivered, with 1 repeated notification.",
+    "Faults: 1 crash and 0 lost messages.",
+  ]
 }
 
 test "a run that's stopped reports its open call and its undelivered events" {

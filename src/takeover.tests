@@ -4,7 +4,7 @@ import ./network { Conditions }
 import ./policy { Policy }
 import ./protocol { Carried }
 import ./report { Arrival }
-import ./results { arrival, calls, history, is_sent, report_of, trace_of }
+import ./results { arrival, calls, history, is_sent, report_of, text_of, trace_of }
 import ./scenario { Events, Loss, Scenario }
 import ./scenes { app, node, outage, scene, takeover_in_3s }
 import ./scripts { Phase, Reply }
@@ -118,6 +118,29 @@ test "a stand-in finishes a handover that a silent worker began" {
   a = report_of(scenario).partners[0]
   expect history(a)[..2] == ["struck_out slow fast-1 slow-1", "cooled_down trial slow-1 -"]
   expect a.lanes[1].lost_handovers == 1 and arrival(a.lanes[1]).at_ms == 5_003
+
+  lines = trace_of(scenario)
+  expect lines.has("5.002s  fast-2  a: took on the handover that fast-1 was sending")
+  expect lines.has("5.003s  slow-1  a: took over 1 event from #1, 1 attempt, 2.000s of used share")
+}
+
+test "an order that's lost is counted, traced as a takeover and sent again" {
+  var scenario = scene([app("a", [:accept(50)])], count: 2, every_ms: 5_000, policy: takeover_in_3s)
+  scenario.crashes.push(outage("fast-1", 100, 60_000))
+  scenario.network.partitions.push(outage("fast-2", 3_000, 100))
+  expect trace_of(scenario).has("3.002s  outbox  a: lost message (takeover)")
+  expect text_of(scenario).lines()[1] == "Faults: 1 crash and 1 lost message."
+
+  a = report_of(scenario).partners[0]
+  expect history(a) == ["stood_in fast fast-1 fast-2"] and arrival(a.lanes[1]).at_ms == 3_253
+}
+
+test "a run that stops in the middle of a takeover says so" {
+  var scenario = scene([app("a", [:accept(400)])], count: 20, policy: takeover_in_3s)
+  scenario.network.partitions.push(outage("fast-1", 500, 60_000))
+  text = text_of(Scenario { ..scenario, until_ms: 3_700 })
+  expect text.contains(" 3.601s  fast  fast-1  left for a stand-in; still being handed over\n")
+  expect text.ends_with("  Not delivered: 11 events from #10, which has waited 3.700s\n")
 }
 
 test "a partner that passes its trial enters the fast pool at a stand-in, and later goes home" {
