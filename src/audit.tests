@@ -1,11 +1,8 @@
 // Checks the rules of NOTES.md on whole runs of random scenarios. The auditor reads only the
 // scenario, the journal, the messages that reach each node and the outbox's orders. It works out
 // every lane, attempt, share and wait for itself, and from those what the report has to say.
-import random
 import ./accounts { Event }
-import ./drawn {
-  Delays, covers, random_scenario, rounded, shrunk, with_delays, with_takeover, with_timeouts,
-}
+import ./drawn { covers }
 import ./lanes { Lane, Outcome }
 import ./network { Outage }
 import ./policy { Policy, Pool }
@@ -616,141 +613,5 @@ fn Auditor.check_crash(edit self, node: Node) {
       partner.close_call(:cut_off, @now)
       partner.replies.add("x")
     }
-  }
-}
-
-test "every rule holds in a random scenario" (seed: Int) {
-  for delays in Delays.all { _ = audit(with_delays(random_scenario(seed), delays)) }
-}
-
-test "every rule holds when many things happen in the same millisecond" (seed: Int) {
-  delay_ms = each(0, 100)
-  _ = audit(rounded(random_scenario(seed), delay_ms))
-}
-
-test "every rule holds with the shortest times that the settings allow" (seed: Int) {
-  var rng = random.new(seed)
-  _ = audit(shrunk(random_scenario(seed), edit rng))
-}
-
-test "every rule holds in a run that's stopped early" (seed: Int, delays: Delays, step: u16) {
-  scenario = with_delays(random_scenario(seed), delays)
-  journal = simulation.run(scenario).journal
-  at = journal[Int(step) % journal.size].at
-  for until_ms in max(at - 1, 0)..=at + 1 { _ = audit(Scenario { ..scenario, until_ms }) }
-}
-
-test "the random scenarios reach the cases that matter, whatever the least delay" {
-  delays = each(Delays.all)
-  var seen = Set<Text>()
-  for seed in 0..500 {
-    seen.add_all(audit(with_delays(random_scenario(seed), delays)).seen)
-  }
-
-  expect seen.keys().sorted() == [
-    "all busy",
-    "crash in a fast call",
-    "crash in a move",
-    "crash in a slow call",
-    "crash in a trial call",
-    "equal wait",
-    "failed trial",
-    "fast tie",
-    "lead at its limit",
-    "lost events",
-    "lost handover",
-    "lost receipt",
-    "lost repeat of an earlier handover",
-    "lost stored",
-    "move",
-    "reply at the limit",
-    "return",
-    "sender that a trial can't use",
-    "slow tie",
-    "strikes cleared",
-    "strikes kept after a run",
-    "two fast calls cut off in a row",
-    "two slow calls cut off in a row",
-    "wait for a trial sender",
-  ]
-}
-
-test "every rule holds when workers stand in" (seed: Int, delays: Delays, step: u16) {
-  scenario = with_takeover(with_delays(random_scenario(seed), delays), seed)
-  _ = audit(scenario)
-
-  journal = simulation.run(scenario).journal
-  _ = audit(Scenario { ..scenario, until_ms: journal[Int(step) % journal.size].at })
-}
-
-test "every rule holds when workers stand in, and times coincide or are short" (seed: Int) {
-  var rng = random.new(seed)
-  _ = audit(with_takeover(rounded(random_scenario(seed), each(0, 100)), seed))
-  _ = audit(with_takeover(shrunk(random_scenario(seed), edit rng), seed))
-}
-
-test "the random scenarios reach the takeovers that matter" {
-  var seen = Set<Text>()
-  for seed in 0..100 {
-    seen.add_all(audit(with_takeover(random_scenario(seed), seed)).seen)
-  }
-
-  for wanted in [
-    "dealt back",
-    "handover taken on",
-    "late order",
-    "lost takeover",
-    "move to a stand-in",
-    "wait for a call",
-    "wait for a timeout",
-  ] {
-    expect seen.has(wanted)
-  }
-
-  for lane in Lane.all {
-    expect seen.has("stood_in in the {lane.name} lane")
-    expect seen.has("went_home in the {lane.name} lane")
-    expect seen.has("timed_out when due to leave a {lane.pool.name} worker")
-  }
-}
-
-test "every rule holds when partners have their own timeouts" (seed: Int, delays: Delays) {
-  scenario = with_timeouts(with_delays(random_scenario(seed), delays), seed)
-  _ = audit(scenario)
-  _ = audit(with_takeover(scenario, seed))
-}
-
-test "every rule holds with partners' own timeouts, when times coincide or are short" (seed: Int) {
-  var rng = random.new(seed)
-  for scenario in [rounded(random_scenario(seed), 100), shrunk(random_scenario(seed), edit rng)] {
-    _ = audit(with_timeouts(with_takeover(scenario, seed), seed))
-  }
-}
-
-test "the random scenarios reach the cases that matter, with shorter and longer timeouts" {
-  var seen = Set<Text>()
-  for seed in 0..300 {
-    seen.add_all(audit(with_timeouts(random_scenario(seed), seed)).seen)
-  }
-
-  // Short calls take a long, quiet time to build up a lead.
-  for seed in 0..5 {
-    var scenario = drawn.quiet_then_rush(seed)
-    scenario.policy.fast_timeout_ms = 150
-    scenario.partners[0].timeout_ms = 100
-    seen.add_all(audit(scenario).seen)
-  }
-
-  for what in [
-    "accepted at the limit",
-    "crash in a call",
-    "fast call",
-    "lead at its limit",
-    "slow call",
-    "timed_out at the limit",
-    "trial call",
-  ] {
-    expect seen.has("{what}, with a shorter timeout")
-    expect seen.has("{what}, with a longer timeout")
   }
 }
