@@ -1,9 +1,10 @@
 // What the audit expects of each partner and worker at one moment of a run.
 import ./accounts { Event }
+import ./drawn { covers }
 import ./lanes { Lane, Outcome }
 import ./network { Outage }
 import ./policy { Policy, Pool }
-import ./protocol { Call, Carried, Node, WorkerId }
+import ./protocol { Call, Carried, Envelope, Node, WorkerId }
 import ./report { Ending, LaneChange, Notification, PartnerReport, Reason, Report }
 import ./scenario { Scenario }
 import ./scripts { Script }
@@ -72,6 +73,17 @@ pub fn Expected.scripted_end(self, timeout: Int) -> (Outcome, Int) {
   }
 }
 
+pub fn Expected.has_full_run(self, policy: Policy) -> Bool {
+  @replies.ends_with("+".repeat(policy.timely_run))
+}
+
+// Whether a crash cut off the last call that's over.
+pub fn Expected.was_cut_off(self) -> Bool {
+  @report.events.flat_map(event => event.notifications).last()?.ending == :cut_off
+}
+
+pub fn Expected.is_between_pools(self) -> Bool { @keeper is none and @left is none }
+
 pub fn Expected.enter(edit self, lane: Lane, reason: Reason, now: Int) {
   worker = @keeper else panic("only a keeper changes a lane")
   @lane = lane
@@ -108,7 +120,6 @@ pub data Auditor {
   crashes: Int = 0,
   lost_messages: Int = 0,
   is_loss_due: Bool = false,  // Whether the journal has yet to log a message that's been counted.
-  seen: Set<Text> = Set(),    // The interesting things that the run had.
 }
 
 pub fn dealt_to(id: Int, lane: Lane, policy: Policy) -> Node {
@@ -140,7 +151,7 @@ pub fn Auditor.new(scenario: Scenario) -> Auditor {
 }
 
 pub fn Auditor.open_calls(self, node: Node) -> List<Call> {
-  @partners.filter(partner => partner.keeper == node).filter_map(partner => partner.call)
+  @partners.filter_map(partner => if partner.keeper == node { partner.call } else { none })
 }
 
 pub fn Auditor.has_free_sender(self, node: Node) -> Bool {
@@ -150,6 +161,50 @@ pub fn Auditor.has_free_sender(self, node: Node) -> Bool {
 
 pub fn Auditor.has_trial_room(self, node: Node) -> Bool {
   @open_calls(node).count(call => call.lane == :trial) < @policy.trial_senders
+}
+
+// The worker and the lane of each partner that was ready before this time, on a worker that's up.
+pub fn Auditor.waiting_before(self, time: Int) -> List<(Node, Lane)> {
+  @partners.filter_map(partner => {
+    node = try partner.keeper
+    ready_from = try partner.ready_from()
+    if ready_from < time and not @down.has(node) { (node, partner.lane) } else { none }
+  })
+}
+
+// A partner that's ready, and could use a free sender.
+pub data Contender { id: Size, tag: Int, ready_from: Int }
+
+pub fn Auditor.contenders(self, node: Node) -> List<Contender> {
+  has_trial_room = @has_trial_room(node)
+  var contenders = List<Contender>()
+  for id, partner in @partners {
+    ready_from = partner.ready_from() else continue
+    if partner.keeper != node or ready_from > @now { continue }
+    if partner.lane == :trial and not has_trial_room { continue }
+    contenders.push(Contender { id, tag: @tag_on(node, id), ready_from })
+  }
+
+  contenders
+}
+
+pub fn Auditor.clock(self, node: Node) -> Int { @clocks.get(node) else 0 }
+
+// A partner that has fallen behind the clock counts as level with it.
+pub fn Auditor.tag_on(self, node: Node, id: Size) -> Int { max(@partners[id].tag, @clock(node)) }
+
+// How far a partner that's called now is ahead of the clock, once that has caught up with the least
+// served of the partners in a call. The clock never goes back.
+pub fn Auditor.lead(self, node: Node, id: Size) -> Int {
+  tag = @tag_on(node, id)
+  busy = @open_calls(node).map(call => @partners[call.partner].start_tag + @now - call.started)
+  tag - max(@clock(node), min(tag, busy.min() else tag))
+}
+
+// Whether a message that's due now is lost.
+pub fn Auditor.loses(self, envelope: Envelope) -> Bool {
+  @down.has(envelope.to)
+    or [envelope.from, envelope.to].any(node => covers(@partitions, node, @now))
 }
 
 pub fn Auditor.pool_timeout(self, lane: Lane) -> Int {

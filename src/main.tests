@@ -45,7 +45,7 @@ test "the command prints what the audit found" (seed: Int, delays: Delays) with 
   stopped = Scenario { ..whole, until_ms: simulation.run(whole).ended_at / 3 }
   with_tool(() => {
     for drawn_scenario in [whole, stopped, with_takeover(whole, seed), with_timeouts(whole, seed)] {
-      expected = audit.audit(drawn_scenario).report
+      expected = audit.audit(drawn_scenario)
       input = json.encode(drawn_scenario)
       expect run_command("--format json", input: input)
         == CommandResult { stdout: json.encode(expected) + "\n" }
