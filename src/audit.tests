@@ -1,11 +1,16 @@
 // Checks the rules of NOTES.md on whole runs of random scenarios. The auditor reads only the
 // scenario, the journal, the messages that reach each node and the outbox's orders. It works out
 // every lane, attempt, share and wait for itself, and from those what the report has to say.
+//
+// src/audit_model.tests holds what it expects. The rules are in audit_calls, audit_messages and
+// audit_moves, and the tests that drive it in audit_runs and audit_cases.
 import ./audit_calls
-import ./audit_model { Auditor, Serving, pool_of }
+import ./audit_messages
+import ./audit_model { Auditor }
+import ./audit_moves
 import ./drawn { covers }
-import ./protocol { Carried, Envelope, Node, Transfer }
-import ./report { Arrival, Delivery, LaneChange, Report }
+import ./protocol { Node, Note }
+import ./report { Delivery, Report }
 import ./scenario { Scenario }
 import ./simulation { Entry, Run, Step }
 
@@ -26,8 +31,8 @@ pub fn audit_watched(scenario: Scenario, watch: fn(Auditor, Step)) -> Report {
     auditor.advance_to(step.time())
     watch(auditor, step)
     match step {
-      :logged(entry) => auditor.check(entry)
-      :arrived(envelope, _) => auditor.check_arrival(envelope)
+      :logged(entry) => auditor.follow_entry(entry)
+      :arrived(envelope, _) => audit_messages.follow_arrival(edit auditor, envelope)
       :posted(seat, posting, _) =>
         auditor.partners[seat.partner].seats[seat.pool].unanswered = posting.order
     }
@@ -46,6 +51,54 @@ pub fn audit_watched(scenario: Scenario, watch: fn(Auditor, Step)) -> Report {
   expected = auditor.report(ended_ms)
   expect Report(scenario, run) == expected
   expected
+}
+
+// Nothing happens between the last step and `time`, so nothing may be due before it.
+fn Auditor.advance_to(edit self, time: Int) {
+  expect time >= @now
+  if time == @now { return }
+
+  audit_calls.check_none_overdue(self, time)
+  audit_calls.check_no_idle_sender(self, time)
+  audit_moves.check_none_held_up(self)
+  @now = time
+}
+
+fn Auditor.follow_entry(edit self, entry: Entry) {
+  node = entry.node
+  match entry.happening {
+    :published(id, event) => {
+      @partners[id].published.push(event)
+      delivery = Delivery { number: event.number, invoice: event.invoice, published_ms: @now }
+      @partners[id].report.events.push(delivery)
+    }
+    :called(call) => audit_calls.follow_start(edit self, node, call)
+    :noted(id, note) => @follow_note(id, node, note)
+    :lost(id, kind, _) => audit_messages.follow_loss(edit self, id, node, kind)
+    :crashed => {
+      @down.add(node)
+      @crashes += 1
+      for call in @open_calls(node) { audit_calls.follow_cut_off(edit self, call) }
+    }
+    :restarted => {
+      @down.swap_remove(node)
+      for edit partner in @partners {
+        if partner.keeper == node { partner.cut_off_until = none }
+      }
+    }
+  }
+}
+
+fn Auditor.follow_note(edit self, id: Size, node: Node, note: Note) {
+  match note {
+    :ended(call, outcome) => audit_calls.follow_end(edit self, call, outcome)
+    :entered(lane) => audit_calls.follow_lane(edit self, id, lane)
+    :gave_up(carried) => audit_moves.follow_handover_sent(edit self, id, node, carried)
+    :took_over(carried) => audit_moves.follow_handover_taken(edit self, id, node, carried)
+    :let_go(change) => audit_moves.follow_shelving(edit self, id, node, change)
+    :adopted(change) => audit_moves.follow_adoption(edit self, id, node, change)
+    :adopted_handover(_) => audit_moves.check_adopted_handover(self, id, node)
+  }
 }
 
 // The scenario's events are published on time, and numbered by time and then in the order listed.
@@ -91,186 +144,4 @@ fn check_crashes(scenario: Scenario, run: Run) {
   }
 
   expect due.is_empty()
-}
-
-// Nothing happens between the last step and `time`, so nothing may be due before it.
-fn Auditor.advance_to(edit self, time: Int) {
-  expect time >= @now
-  if time == @now { return }
-
-  for partner in @partners {
-    // A change of worker waits for nothing but a call that's saved as open, and then an order.
-    seat = partner.seats[partner.lane.pool]
-    expect partner.left is none or seat.is_shelved
-    node = partner.keeper else continue
-    expect node == seat.worker or partner.call is not none or partner.cut_off_until is not none
-    if partner.call is not none { expect time <= partner.scripted_end(@timeout(partner)).1 }
-  }
-
-  // A partner that's ready waits only while every sender that it could use is taken.
-  for (node, lane) in @waiting_before(time) {
-    expect not @has_free_sender(node) or (lane == :trial and not @has_trial_room(node))
-  }
-
-  @now = time
-}
-
-fn Auditor.check_arrival(edit self, envelope: Envelope) {
-  if @loses(envelope) {
-    @is_loss_due = true
-    @lost_messages += 1
-    if envelope.message is :handover(handover) {
-      @count_lost_handover(envelope.partner, handover.move)
-    }
-
-    return
-  }
-
-  edit partner = @partners[envelope.partner]
-  match envelope.message {
-    :events(events) => {
-      // No event comes too late to compete for the senders that are given out in its millisecond.
-      expect @last_called.get(envelope.to) != @now
-      if partner.keeper != envelope.to { return }
-      for event in events.value {
-        if event.number == partner.stored_at.size + 1 { partner.stored_at.push(@now) }
-      }
-    }
-    :stored(count) => {
-      expect count <= partner.stored_at.size
-      partner.confirmed = max(partner.confirmed, count)
-    }
-    :receipt(move) => {
-      pool = pool_of(envelope.to)
-      if partner.seats[pool].worker != envelope.to or partner.seats[pool].is_shelved { return }
-      if partner.unreceipted.get(pool) == move { partner.unreceipted.swap_remove(pool) }
-    }
-    :handover(_) => {}
-    :order(order) => {
-      edit seat = partner.seats[pool_of(envelope.to)]
-      if order < seat.order { return }
-
-      seat = Serving { ..seat, worker: envelope.to, order, is_shelved: false }
-      if pool_of(envelope.to) == partner.lane.pool and partner.cut_off_until is some(until) {
-        if @now > until { partner.cut_off_until = none }
-      }
-    }
-    :obeyed(order) => {
-      edit seat = partner.seats[pool_of(envelope.from)]
-      if seat.unanswered == order { seat.unanswered = none }
-    }
-  }
-}
-
-// A late repeat of an earlier handover is a lost message, but doesn't hold up the current move.
-fn Auditor.count_lost_handover(edit self, id: Size, move: Int) {
-  edit partner = @partners[id]
-  if partner.is_between_pools() and move == partner.moves {
-    partner.last_change().lost_handovers += 1
-  }
-}
-
-fn Auditor.check(edit self, entry: Entry) {
-  node = entry.node
-  match entry.happening {
-    :published(id, event) => {
-      @partners[id].published.push(event)
-      delivery = Delivery { number: event.number, invoice: event.invoice, published_ms: @now }
-      @partners[id].report.events.push(delivery)
-    }
-    :called(call) => audit_calls.follow_start(edit self, node, call)
-    :noted(_, :ended(call, outcome)) => audit_calls.follow_end(edit self, call, outcome)
-    :noted(id, :entered(:trial)) => {
-      edit partner = @partners[id]
-      expect partner.lane == :slow and entry.at >= partner.trial_from
-      partner.enter(:trial, :cooled_down, @now)
-    }
-    :noted(id, :entered(lane)) => expect @partners[id].lane == lane
-    :noted(id, :gave_up(carried)) => {
-      @check_leaving(id, node, carried)
-      edit partner = @partners[id]
-      partner.moves += 1
-      partner.unreceipted[pool_of(node)] = partner.moves
-      edit seat = partner.seats[pool_of(node)]
-      seat.is_shelved = seat.worker != node
-    }
-    :noted(id, :took_over(carried)) => {
-      edit partner = @partners[id]
-      expect partner.left is none
-      partner.unreceipted.swap_remove(pool_of(node))
-      @check_taking(id, node, carried)
-    }
-    :noted(id, :let_go(change)) => {
-      expect node == :worker(change.from)
-      @check_letting_go(id, change)
-      @partners[id].seats[pool_of(node)].is_shelved = true
-    }
-    :noted(id, :adopted(change)) => @check_adoption(id, node, change)
-    :noted(id, :adopted_handover(_)) => {
-      expect @partners[id].seats[pool_of(node)].worker == node
-      expect @partners[id].unreceipted.has(pool_of(node))
-    }
-    :lost(id, kind, _) => {
-      if replace(edit @is_loss_due, false) { return }
-      @lost_messages += 1
-      if kind == :handover {
-        @count_lost_handover(id, @partners[id].unreceipted[pool_of(node)])
-      }
-    }
-    :crashed => {
-      @down.add(node)
-      @crashes += 1
-      for call in @open_calls(node) { audit_calls.follow_cut_off(edit self, call) }
-    }
-    :restarted => {
-      @down.swap_remove(node)
-      for edit partner in @partners {
-        if partner.keeper == node { partner.cut_off_until = none }
-      }
-    }
-  }
-}
-
-// However a partner leaves a worker, it has no call open and takes everything with it.
-fn Auditor.check_leaving(edit self, id: Size, node: Node, carried: Carried) {
-  clock = @clock(node)
-  edit partner = @partners[id]
-  expect partner.keeper == node and partner.call is none and partner.cut_off_until is none
-  expect carried.next_event == partner.delivered + 1 and carried.attempts == partner.attempts
-  expect carried.used_share_ms == max(partner.tag - clock, 0)
-  expect partner.delivered + carried.backlog == partner.stored_at.size
-  partner.keeper = none
-  partner.carried = carried
-}
-
-fn Auditor.check_taking(edit self, id: Size, node: Node, carried: Carried) {
-  clock = @clock(node)
-  edit partner = @partners[id]
-  expect partner.keeper is none and partner.carried == carried
-  expect node == partner.seats[partner.lane.pool].worker and pool_of(node) == partner.lane.pool
-  partner.keeper = node
-  partner.last_change().arrival = Arrival { at_ms: @now, worker: node, carried }
-  partner.tag = clock + carried.used_share_ms
-}
-
-fn Auditor.check_letting_go(edit self, id: Size, change: Transfer) {
-  (from, to) = (Node.worker(change.from), Node.worker(change.to))
-  @check_leaving(id, from, change.carried)
-  reason = @reason_to_go(id, to)
-  edit partner = @partners[id]
-  expect to == partner.seats[partner.lane.pool].worker and to != from
-  partner.left = from
-  partner.report.lanes.push(LaneChange { at_ms: @now, lane: partner.lane, worker: from, reason })
-}
-
-fn Auditor.check_adoption(edit self, id: Size, node: Node, change: Transfer) {
-  if @partners[id].left is none { @check_letting_go(id, change) }
-  expect node == :worker(change.to) and @partners[id].left.take() == :worker(change.from)
-  @check_taking(id, node, change.carried)
-
-  reason = @reason_to_go(id, node)
-  expect change.is_home() == (reason == :went_home)
-  edit partner = @partners[id]
-  partner.last_change().reason = reason
-  if change.from == change.to { partner.report.lanes.pop() }
 }

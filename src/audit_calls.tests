@@ -1,7 +1,7 @@
-// The audit's rules for calls, with a function for each. Those named `check_` compare the run with
-// the model, and those named `count_` bring the model up to date.
+// The audit's rules for calls, with a function for each. A `check_` function compares the run with
+// the model, a `count_` function brings the model up to date, and a `follow_` function does both.
 import ./audit_model { Auditor, Ended, Expected, pool_of }
-import ./lanes { Outcome }
+import ./lanes { Lane, Outcome }
 import ./policy { Policy }
 import ./protocol { Call, Node }
 import ./report { Ending, Reason }
@@ -48,6 +48,33 @@ pub fn follow_cut_off(edit auditor: Auditor, call: Call) {
   partner.cut_off_until = call.started + call.timeout_ms
   partner.close_call(:cut_off, auditor.now)
   partner.replies.add("x")
+}
+
+// A trial waits for its cooldown. Any other change of lane follows from the call that just ended.
+pub fn follow_lane(edit auditor: Auditor, id: Size, lane: Lane) {
+  edit partner = auditor.partners[id]
+  if lane == :trial {
+    expect partner.lane == :slow and auditor.now >= partner.trial_from
+    partner.enter(:trial, :cooled_down, auditor.now)
+  } else {
+    expect partner.lane == lane
+  }
+}
+
+// No call is still open after its reply or its timeout was due.
+pub fn check_none_overdue(auditor: Auditor, time: Int) {
+  for partner in auditor.partners {
+    if partner.call is not none {
+      expect time <= partner.scripted_end(auditor.timeout(partner)).1
+    }
+  }
+}
+
+// A partner that's ready waits only while every sender that it could use is taken.
+pub fn check_no_idle_sender(auditor: Auditor, time: Int) {
+  for (node, lane) in auditor.waiting_before(time) {
+    if auditor.has_free_sender(node) { expect lane == :trial and not auditor.has_trial_room(node) }
+  }
 }
 
 // A partner has one call at a time, from the one worker that's to serve it.
