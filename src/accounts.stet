@@ -196,7 +196,7 @@ pub spec fn has_recovered(before: Account, after: Account, policy: Policy) -> Bo
     and after.own_timeout_ms == before.own_timeout_ms
     and after.standing.lane == before.standing.lane
     and after.standing.strikes == before.standing.strikes
-    and after.standing.since_strike == before.standing.since_strike
+    and identical(after.standing.since_strike, before.standing.since_strike)
     and after.standing.history == before.standing.history + [false]
 }
 

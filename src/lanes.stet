@@ -1,4 +1,5 @@
 // The rules that move a partner from one lane to another.
+import ./call_times { CallTimes }
 import ./policy { Millis, Policy, Pool, Time }
 
 // A partner on trial hasn't proved itself yet, so it stays in the slow pool.
@@ -23,20 +24,15 @@ pub type Standing {
   pub readonly cooldown_ms: Millis = 0,
   pub readonly cooldown_ends: Time = 0,
 
-  // The count and the total of `since_strike`, for the average that clears the strikes.
-  calls_since_strike: Size = 0,
-  ms_since_strike: Int = 0,
+  // Its calls in the fast lane, from the one that earned the oldest uncleared strike.
+  pub readonly since_strike: CallTimes = CallTimes.new(),
 
   // For each call that has ended, whether it brought a timely reply.
   pub readonly history: ProofOnly<List<Bool>> = proof_only([]),
-
-  // How long each call took in the fast lane, from the one that earned the oldest uncleared strike.
-  pub readonly since_strike: ProofOnly<List<Int>> = proof_only([]),
 }
   claim ends_in_timely_run(@history, @run)
   claim if @lane == :slow { @run == 0 }
-  claim (@strikes == 0) == (@since_strike.size == 0)
-  claim @calls_since_strike == @since_strike.size and @ms_since_strike == @since_strike.sum()
+  claim (@strikes == 0) == (@since_strike.each_ms.size == 0)
 
 pub spec fn ends_in_timely_run(history: [Bool], length: Int) -> Bool {
   length <= history.size and every i in 0..history.size { i < history.size - length or history[i] }
@@ -78,21 +74,16 @@ pub fn Standing.record(edit self, outcome: Outcome, took_ms: Int, policy: Policy
     @lane == if not was_timely and old @strikes + 1 >= policy.strikes { :slow } else { :fast }
   }
 
-  // Each bad call in the fast lane is a strike, and only a full run takes any away.
-  claim if old @lane == :fast and not ends_in_timely_run(@history, policy.timely_run) {
-    @strikes == old @strikes + if was_timely { 0 } else { 1 }
-  }
-
-  // A run takes them all away if the calls since the oldest average `timely_ms` or less, and never
-  // if they average more.
-  spec calls = old @since_strike + [took_ms]
+  // Each bad call in the fast lane is a strike. Only a full run takes any away, and it takes them
+  // all just if the calls since the oldest average `timely_ms` or less.
+  spec calls = old @since_strike.each_ms + [took_ms]
   claim if old @lane == :fast {
     is_quick = calls.sum() <= calls.size * policy.timely_ms
     is_cleared = was_timely and old @run + 1 >= policy.timely_run and is_quick
     earned = if was_timely { 0 } else { 1 }
     @strikes == (if is_cleared { 0 } else { old @strikes + earned })
       and @run == (if was_timely { old @run + 1 } else { 0 })
-      and (@strikes == 0 or @since_strike == calls)
+      and (@strikes == 0 or @since_strike.each_ms == calls)
   }
 
   // A return clears them, whatever the average.
@@ -100,34 +91,11 @@ pub fn Standing.record(edit self, outcome: Outcome, took_ms: Int, policy: Policy
 
   timely = is_timely(outcome, took_ms, policy)
   @history = proof_only(@history + [timely])
-  if @lane == :slow { return }
-
-  if @lane == :fast and (@strikes > 0 or not timely) {
-    @calls_since_strike += 1
-    @ms_since_strike += took_ms
-    @since_strike = proof_only(@since_strike + [took_ms])
-  }
-
-  if timely {
-    @run += 1
-    is_too_slow = i128(@ms_since_strike) > i128(@calls_since_strike) * i128(policy.timely_ms)
-    if @run >= policy.timely_run and (@lane == :trial or not is_too_slow) {
-      @lane = :fast
-      @strikes = 0
-      @calls_since_strike = 0
-      @ms_since_strike = 0
-      @since_strike = proof_only([])
-    }
-
-    return
-  }
-
-  @run = 0
-  if @lane == :trial {
-    @cool_down(min(@cooldown_ms * 2, policy.max_cooldown_ms), now)
-  } else {
-    @strikes += 1
-    if @strikes >= policy.strikes { @cool_down(policy.cooldown_ms, now) }
+  @run = if timely and @lane != :slow { @run + 1 } else { 0 }
+  match @lane {
+    :fast => @judge_fast_call(timely, took_ms, policy, now)
+    :trial => @judge_trial_call(timely, policy, now)
+    :slow => {}
   }
 }
 
@@ -135,10 +103,41 @@ pub fn Standing.record(edit self, outcome: Outcome, took_ms: Int, policy: Policy
 // reply may have been late, so the run starts again.
 pub fn Standing.record_unheard(edit self) {
   claim @history == old @history + [false]
-  claim @lane == old @lane and @strikes == old @strikes and @since_strike == old @since_strike
+  claim @lane == old @lane and @strikes == old @strikes
+  claim identical(@since_strike, old @since_strike)
 
   @history = proof_only(@history + [false])
   @run = 0
+}
+
+fn Standing.judge_fast_call(edit self, timely: Bool, took_ms: Int, policy: Policy, now: Time) {
+  proved require timely or @run == 0
+
+  if timely and @strikes == 0 { return }
+
+  @since_strike.add(took_ms)
+  if not timely {
+    @strikes += 1
+    if @strikes >= policy.strikes { @cool_down(policy.cooldown_ms, now) }
+  } else if @run >= policy.timely_run and @since_strike.averages_at_most(policy.timely_ms) {
+    @clear_strikes()
+  }
+}
+
+fn Standing.judge_trial_call(edit self, timely: Bool, policy: Policy, now: Time) {
+  proved require timely or @run == 0
+
+  if not timely {
+    @cool_down(min(@cooldown_ms * 2, policy.max_cooldown_ms), now)
+  } else if @run >= policy.timely_run {
+    @lane = :fast
+    @clear_strikes()
+  }
+}
+
+fn Standing.clear_strikes(edit self) {
+  @strikes = 0
+  @since_strike = CallTimes.new()
 }
 
 fn Standing.cool_down(edit self, cooldown_ms: Millis, now: Time) {
