@@ -38,7 +38,7 @@ fn see_entry(edit seen: Cases, auditor: Auditor, entry: Entry) {
     :called(call) => see_start(edit seen, auditor, entry.node, call)
     :noted(id, note) => see_note(edit seen, auditor, entry.node, id, note)
     :lost(id, kind, move) => {
-      seen.add("lost {kind?.name else "takeover"}")
+      seen.add("lost {kind.name}")
       partner = auditor.partners[id]
       if kind == :handover and partner.is_between_pools() and move != partner.moves {
         seen.add("lost repeat of an earlier handover")

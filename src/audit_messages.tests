@@ -50,7 +50,7 @@ pub fn follow_arrival(edit auditor: Auditor, envelope: Envelope) {
 }
 
 // The journal logs a loss as the message is sent, or else when it's due, which has been counted.
-pub fn follow_loss(edit auditor: Auditor, id: Size, node: Node, kind: MessageKind?) {
+pub fn follow_loss(edit auditor: Auditor, id: Size, node: Node, kind: MessageKind) {
   if replace(edit auditor.is_loss_due, false) { return }
 
   auditor.lost_messages += 1

@@ -2,8 +2,8 @@
 import random
 import ./network { Conditions, Outage }
 import ./policy { Policy, Pool }
-import ./protocol { MessageKind, Node, WorkerId }
-import ./scenario { Events, Loss, Partner, Scenario }
+import ./protocol { Node, WorkerId }
+import ./scenario { Events, Losable, Loss, Partner, Scenario }
 import ./scripts { Phase, Reply }
 
 fn random_reply(edit rng: random.Rng) -> Reply {
@@ -81,7 +81,7 @@ pub fn random_scenario(seed: Int) -> Scenario {
   })
 
   losses = List.filled_by(rng.below(4), _ => Loss {
-    message: MessageKind.all[rng.below(4)],
+    message: Losable.all[rng.below(4)],
     partner: "p{rng.below(partners.size)}",
     at_ms: rng.below(5_000),
     count: rng.between(1, 20),

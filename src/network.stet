@@ -32,7 +32,7 @@ pub type Network {
   conditions: Conditions,
   partitions: Map<Node, Partitions>,
   rng: random.Rng,
-  to_lose: Map<(MessageKind?, PartnerId), Int> = Map(),
+  to_lose: Map<(MessageKind, PartnerId), Int> = Map(),
 }
 
 pub fn Network.new(conditions: Conditions) -> Network {

@@ -57,15 +57,15 @@ pub type Message =
   | order(Size)                  // To a worker, which is to serve the partner in its pool.
   | obeyed(Size)                 // Its answer to the outbox: it has carried out this order.
 
-// The kinds whose loss a scenario can script.
-pub type MessageKind = events | stored | handover | receipt
+// An order and its answer are both of the kind `takeover`, even if they're for a return.
+pub type MessageKind = events | stored | handover | receipt | takeover
 
-pub table kind_of(message: Message) -> MessageKind? {
-  :order(_) or :obeyed(_) => none
+pub table kind_of(message: Message) -> MessageKind {
   :events(_)              => :events
   :stored(_)              => :stored
   :handover(_)            => :handover
   :receipt(_)             => :receipt
+  :order(_) or :obeyed(_) => :takeover
 }
 
 // Every message is about one partner.

@@ -1,7 +1,6 @@
 import ./policy { Policy }
-import ./protocol { MessageKind }
 import ./results { report_of, text_of }
-import ./scenario { Loss }
+import ./scenario { Losable, Loss }
 import ./scenes { app, node, one_strike, outage, scene }
 
 // One bad reply moves a partner, and one timely reply brings it back.
@@ -59,7 +58,7 @@ test "each lost message is counted once, and a duplicate isn't a loss" {
   scenario.network.duplicate_percent = each(0, 100)
   expect report_of(scenario).lost_messages == 0
 
-  message = each(MessageKind.all)
+  message = each(Losable.all)
   scenario.losses.push(Loss { message, partner: "ann", count: 3 })
   report = report_of(scenario)
   expect report.lost_messages == 3

@@ -29,8 +29,16 @@ fn Events.count_due(self, deadline: Time) -> Int {
   min(@count - 1, (deadline - @at_ms) / @every_ms) + 1
 }
 
+// The kinds of message whose loss a scenario can script.
+pub table Losable | kind: MessageKind {
+  events          | :events
+  stored          | :stored
+  handover        | :handover
+  receipt         | :receipt
+}
+
 // From `at_ms`, the next `count` messages of one kind about one partner are lost.
-pub data Loss { message: MessageKind, partner: Text, at_ms: Millis = 0, count: Count = 1 }
+pub data Loss { message: Losable, partner: Text, at_ms: Millis = 0, count: Count = 1 }
 
 pub data Scenario {
   partners: List<Partner>,

@@ -45,6 +45,11 @@ test "a bad setting or fault is refused, with its place" {
     == `"losses[0]": no partner is named "bo"`
 }
 
+test "the loss of a takeover's messages can't be scripted" {
+  expect problem_with(`"losses": [{"message": "takeover", "partner": "ann"}]`)
+    .starts_with(`"losses[0].message": `)
+}
+
 fn problem_with_script(script: Str) -> Text {
   problem_in(`{"events": [], "partners": [{"name": "ann", "script": ` + script + `}]}`)
 }

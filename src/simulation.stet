@@ -14,7 +14,7 @@ pub type Happening =
   | published(PartnerId, Event)
   | called(Call)
   | noted(PartnerId, Note)
-  | lost(PartnerId, MessageKind?, move: Size?)  // Logged as it's sent, or where and when it's due.
+  | lost(PartnerId, MessageKind, move: Size?)  // Logged as it's sent, or where and when it's due.
   | crashed
   | restarted
 
@@ -146,7 +146,7 @@ fn World.perform(edit self, action: Action) {
   match action {
     :lose(i) => {
       loss = @scenario.losses[i]
-      @network.lose_next(loss.message, @ids[loss.partner], loss.count)
+      @network.lose_next(loss.message.kind, @ids[loss.partner], loss.count)
     }
     :crash(node) => @crash(node)
     :restart(node) => @restart(node)

@@ -21,7 +21,7 @@ fn describe(happening: Happening, names: [Text]) -> Text {
     :published(id, event) => "{names[id]}: #{event.number} published for {event.invoice}"
     :called(call) => "{names[call.partner]}: #{call.event.number} sent, attempt {call.attempt}"
     :noted(id, note) => "{names[id]}: {describe_note(note)}"
-    :lost(id, kind, _) => "{names[id]}: lost message ({kind?.name else "takeover"})"
+    :lost(id, kind, _) => "{names[id]}: lost message ({kind.name})"
     :crashed => "crashed"
     :restarted => "restarted"
   }

@@ -8,7 +8,7 @@ import ./scenario { Scenario }
 import ./simulation { Entry }
 
 // How many messages of a kind, about a partner, reached a node or were lost there at each time.
-type Tally = Map<(Int, Node, Size, MessageKind?), Int>
+type Tally = Map<(Int, Node, Size, MessageKind), Int>
 
 type Traffic {
   scenario: Scenario,
@@ -31,7 +31,7 @@ fn Traffic.send(edit self, from: Node, to: Node, partner: Size, kind: MessageKin
   var is_lost = @is_cut(from, to, now)
   name = @scenario.partners[partner].name
   for i, loss in @scenario.losses {
-    if loss.message == kind and loss.partner == name and loss.at_ms <= now {
+    if loss.message.kind == kind and loss.partner == name and loss.at_ms <= now {
       if @left_to_lose[i] > 0 { is_lost = true }
       @left_to_lose[i] -= 1
     }
