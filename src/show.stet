@@ -1,7 +1,7 @@
 // Writes a report as text for people.
 import printf
 import unicode
-import ./protocol { Carried }
+import ./protocol { Carried, Node }
 import ./report { Delivery, LaneChange, PartnerReport, Reason, Report }
 
 pub fn seconds(ms: Int) -> Text { "{ms / 1_000}.{(ms % 1_000).zero_pad(3)}s" }
@@ -121,15 +121,7 @@ fn section(title: Str, rows: [List<Text>]) -> Text {
 }
 
 fn history_rows(change: LaneChange) -> List<List<Text>> {
-  var why: Text = reason_words(change.reason)
-  if change.reason is :stood_in | :went_home and change.arrival is some(arrival) {
-    why = if change.reason == :stood_in {
-      "{arrival.worker} stood in"
-    } else {
-      "went home to {arrival.worker}"
-    }
-  }
-
+  var why = reason_words(change.reason, change.arrival?.worker)
   if change.lost_handovers > 0 {
     why.add("; {change.lost_handovers.with_noun("handover")} lost")
   }
@@ -145,14 +137,16 @@ fn history_rows(change: LaneChange) -> List<List<Text>> {
   rows
 }
 
-table reason_words(reason: Reason) -> Str {
-  :start        => "started here"
-  :struck_out   => "got its last strike"
-  :cooled_down  => "began a trial"
-  :failed_trial => "failed its trial"
-  :passed_trial => "passed its trial"
-  :stood_in     => "left for a stand-in"
-  :went_home    => "left for home"
+table reason_words(reason: Reason, arrived_at: Node?) -> Text {
+  :start        | _            => "started here"
+  :struck_out   | _            => "got its last strike"
+  :cooled_down  | _            => "began a trial"
+  :failed_trial | _            => "failed its trial"
+  :passed_trial | _            => "passed its trial"
+  :stood_in     | some(worker) => "{worker} stood in"
+  :stood_in     | none         => "left for a stand-in"
+  :went_home    | some(worker) => "went home to {worker}"
+  :went_home    | none         => "left for home"
 }
 
 pub fn carried_words(carried: Carried) -> Text {
