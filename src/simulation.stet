@@ -68,11 +68,7 @@ type World {
   now: Time = 0,
   journal: List<Entry> = [],
   script_left: Int = 0,  // The series and crashes that have yet to end.
-  are_signs_on: Bool,
-  sign_at: Map<WorkerId, Time> = Map(),  // As with `wake_at`, any other is out of date.
-  check_at: Time? = none,
-  turning_points: List<Time>,  // In order: when each fault starts and ends, and the deadline.
-  order_count: Size = 0,       // How many orders the outbox has been woken for.
+  signs: Signs,
 }
 
 // Runs until nothing is left to do, or to the scenario's deadline.
@@ -93,7 +89,7 @@ fn run_watched(scenario: Scenario, watch: fn(World, Action)) -> Run {
     invariant world.events_by(deadline) == due_events(scenario.events, deadline)
 
     next = world.agenda.pop(comes_before) else panic("it was just seen")
-    if world.script_left == 0 and world.wake_at.is_empty() { world.are_signs_on = false }
+    if world.script_left == 0 and world.wake_at.is_empty() { world.signs.are_on = false }
     world.now = next.at
     watch(world, next.action)
     world.perform(next.action)
@@ -116,8 +112,7 @@ fn World.new(scenario: Scenario) -> World {
     apps: scenario.partners.map(partner => App.new(partner.script)),
     network: Network.new(scenario.network),
     script_left: scenario.events.size + scenario.crashes.count(crash => crash.at_ms <= deadline),
-    are_signs_on: policy.takeover_ms is not none,
-    turning_points: turning_points(scenario),
+    signs: Signs.new(scenario),
   }
 
   for i, events in scenario.events { world.schedule(events.at_ms, :publish(i, events.count)) }
@@ -172,8 +167,8 @@ fn World.crash(edit self, node: Node) {
   @outages.increment(node)
   @wake_at.swap_remove(node)
   match node {
-    :outbox => @check_at = none
-    :worker(id) => @sign_at.swap_remove(id)
+    :outbox => @signs.check_at = none
+    :worker(id) => @signs.send_at.swap_remove(id)
   }
 }
 

@@ -2,9 +2,21 @@
 // counts as work, and it stops for good once the work is done.
 part of simulation
 
-fn turning_points(scenario: Scenario) -> List<Time> {
+type Signs {
+  are_on: Bool,
+  turning_points: List<Time>,  // In order: when each fault starts and ends, and the deadline.
+
+  // Each worker's next sign, and the outbox's next check. Any other on the agenda is out of date.
+  send_at: Map<WorkerId, Time> = Map(),
+  check_at: Time? = none,
+
+  order_count: Size = 0,  // How many orders the outbox has been woken for.
+}
+
+fn Signs.new(scenario: Scenario) -> Signs {
   faults = scenario.crashes + scenario.network.partitions
-  (faults.flat_map(fault => [Int(fault.at_ms), fault.end()]) + [scenario.deadline()]).sorted()
+  times = faults.flat_map(fault => [Int(fault.at_ms), fault.end()]) + [scenario.deadline()]
+  Signs { are_on: scenario.policy.takeover_ms is not none, turning_points: times.sorted() }
 }
 
 fn World.start_all_signs(edit self) {
@@ -16,18 +28,18 @@ fn World.start_all_signs(edit self) {
 }
 
 fn World.start_signs(edit self, id: WorkerId) {
-  if @are_signs_on { @schedule_sign(id, @now) }
+  if @signs.are_on { @schedule_sign(id, @now) }
 }
 
 fn World.schedule_sign(edit self, id: WorkerId, time: Time) {
   claim @adds_no_events(old self)
 
-  @sign_at[id] = time
+  @signs.send_at[id] = time
   @schedule(time, :send_sign(id))
 }
 
 fn World.send_sign(edit self, id: WorkerId) {
-  if not @are_signs_on or @sign_at.get(id) != @now { return }
+  if not @signs.are_on or @signs.send_at.get(id) != @now { return }
   for time in @network.sign_arrivals(id, @now) { @schedule(time, :hear_sign(id)) }
   @schedule_sign(id, @skip_signs(id) else (@now + @scenario.policy.resend_ms))
 }
@@ -38,7 +50,8 @@ fn World.skip_signs(edit self, id: WorkerId) -> Time? {
   conditions = @scenario.network
   resend_ms = @scenario.policy.resend_ms
   takeover_ms = @scenario.policy.takeover_ms else panic("signs are sent only with takeover_ms")
-  var until = try @turning_points.get(@turning_points.partition_point(at => at <= @now))
+  points = @signs.turning_points
+  var until = try points.get(points.partition_point(at => at <= @now))
   are_heard = conditions.loss_percent < 100 and @is_in_touch(id)
   if are_heard {
     watch = @outbox.roster.watches[id]
@@ -64,14 +77,14 @@ fn World.is_in_touch(self, id: WorkerId) -> Bool {
 }
 
 fn World.hear_sign(edit self, id: WorkerId) {
-  if not @are_signs_on or not @is_in_touch(id) { return }
+  if not @signs.are_on or not @is_in_touch(id) { return }
   @outbox.hear_sign_of_life(id, @now)
   @follow_roster()
 }
 
 fn World.check_for_silence(edit self) {
-  if not @are_signs_on or @check_at != @now { return }
-  @check_at = none
+  if not @signs.are_on or @signs.check_at != @now { return }
+  @signs.check_at = none
   @outbox.check_for_silence(@now)
   @follow_roster()
 }
@@ -81,13 +94,13 @@ fn World.check_for_silence(edit self) {
 fn World.follow_roster(edit self) {
   claim @adds_no_events(old self)
 
-  if @outbox.roster.check_at is some(time) and @check_at != time {
-    @check_at = time
+  if @outbox.roster.check_at is some(time) and @signs.check_at != time {
+    @signs.check_at = time
     @schedule(time, :check_for_silence)
   }
 
-  if @outbox.roster.order_count > @order_count {
-    @order_count = @outbox.roster.order_count
+  if @outbox.roster.order_count > @signs.order_count {
+    @signs.order_count = @outbox.roster.order_count
     @wake(:outbox, @now)
   }
 }
