@@ -9,7 +9,7 @@
 import ./custody { Custody }
 import ./policy { Period, Policy, Pool, Time }
 import ./postings { Postings, Seat }
-import ./protocol { Call, Effect, Envelope, Message, Node, PartnerId, Transfer, WorkerId }
+import ./protocol { Call, Effect, Envelope, Message, Node, Note, PartnerId, Transfer, WorkerId }
 import ./worker { Worker }
 
 // A custody that has yet to reach its posted worker. It's with `from` until it's shelved.
@@ -203,31 +203,49 @@ fn Fleet.obey(
 
   seat = Seat { partner, pool: id.pool }
   if order < @postings.order(seat) { return none }
+
+  @record_order(seat, id.number, order)
+
+  // The custody is on the shelf, with another worker, or here already.
+  var loser: WorkerId? = none
+  from = @pending[seat].from
+  if @pending[seat].shelved.take() is some(custody) {
+    adopt_and_log(edit @workers[id], seat, custody, from, now, edit effects)
+  } else if from != id {
+    custody = try @workers[from].release(partner, now)
+    adopt_and_log(edit @workers[id], seat, custody, from, now, edit effects)
+    loser = from
+  }
+
+  @pending.swap_remove(seat)
+  effects.push(send(id, :outbox, partner, :obeyed(order)))
+  loser
+}
+
+// Posts a worker to the seat. The custody stays where it is, and is pending until that one has it.
+fn Fleet.record_order(edit self, seat: Seat, worker_number: Int, order: Size) {
   if not @pending.has(seat) {
     @pending[seat] = Pending { from: @postings.worker(seat, @policy) }
   }
 
-  @postings.post(seat, id.number, order)
+  @postings.post(seat, worker_number, order)
+}
 
-  var loser: WorkerId? = none
-  from = @pending[seat].from
-  if from != id and @pending[seat].shelved is none {
-    @pending[seat].shelved = try @workers[from].release(partner, now)
-    loser = from
+fn adopt_and_log(
+  edit member: Worker,
+  seat: Seat,
+  take custody: Custody,
+  from: WorkerId,
+  now: Time,
+  edit effects: List<Effect>,
+) {
+  if transfer(seat, custody, from, member.id, member.policy) is some(change) {
+    effects.push(:note(seat.partner, :adopted(change)))
+  } else if custody.place is :leaving(_) and from != member.id {
+    effects.push(:note(seat.partner, :adopted_handover(from)))
   }
 
-  if @pending.swap_remove(seat)?.shelved is some(custody) {
-    if transfer(seat, custody, from, id, @policy) is some(change) {
-      effects.push(:note(partner, :adopted(change)))
-    } else if custody.place is :leaving(_) and from != id {
-      effects.push(:note(partner, :adopted_handover(from)))
-    }
-
-    @workers[id].adopt(partner, custody, now)
-  }
-
-  effects.push(send(id, :outbox, partner, :obeyed(order)))
-  loser
+  member.adopt(seat.partner, custody, now)
 }
 
 // Lets go of each partner that another worker is waiting for, unless its call is still open. That
