@@ -4,7 +4,10 @@
 // `start_calls`, which it also does at `next_wake`. The host has to save `custodies` and `calls`
 // before it carries out any effects. Nothing else survives a crash, and a saved call then only says
 // what was cut off.
-part worker_terms
+//
+// This file has its state, its timers and the ends of its calls. worker_senders gives out its
+// senders, and worker_messages talks to the other nodes.
+part worker_messages, worker_senders, worker_terms
 
 import ./accounts { Account, Event }
 import ./custody { Custody, Handover }
@@ -123,69 +126,6 @@ pub fn Worker.account(self, partner: PartnerId) -> read Account? {
   (try @custodies.get(partner)).account()
 }
 
-pub fn Worker.receive(edit self, envelope: Envelope, now: Time, edit effects: List<Effect>) {
-  claim every other: PartnerId {
-    other == envelope.partner or identical(@custodies.get(other), (old @custodies).get(other))
-  }
-
-  claim (old effects).is_prefix_of(effects)
-  claim if (old @custodies).get(envelope.partner) is some(before) {
-    @custodies.get(envelope.partner) is some(after)
-      and has_received(before, after, envelope.message)
-  } else {
-    identical(self, old self) and effects.size == old effects.size
-  }
-
-  // No message puts off a resend or ends a call.
-  claim identical(self, Worker { ..old self, custodies: @custodies })
-
-  // It makes no call, and sends nothing but an answer. Every handover for a partner of its own gets
-  // one.
-  claim every i in old effects.size..effects.size {
-    match effects[i] {
-      :send(answer) => @is_answer(answer, envelope)
-      :call(_) => false
-      :note(_, _) => true
-    }
-  }
-
-  claim if envelope.message is :handover(_) and @custodies.has(envelope.partner) {
-    sends_about(envelope.partner, effects, old effects.size)
-  }
-
-  // A keeper answers every offer, and stores the event that it needs next if that's in it.
-  claim if envelope.message is :events(events)
-      and (old @custodies).get(envelope.partner) is some(custody)
-      and custody.place is :held(was) {
-    sends_about(envelope.partner, effects, old effects.size)
-      and @custodies[envelope.partner].place is :held(account)
-      and every event in events.value {
-        if event.number == was.stored() + 1 { account.stored() >= event.number }
-      }
-  }
-
-  // The partner may have changed worker since this was sent, or have yet to get here.
-  partner = envelope.partner
-  if not @custodies.has(partner) { return }
-
-  match envelope.message {
-    :events(events) => if @store(partner, events, now) is some(count) {
-      effects.push(@send(envelope.from, partner, :stored(count)))
-    }
-    :handover(handover) => {
-      if @take_over(partner, handover) {
-        effects.push(:note(partner, :took_over(carried(held(edit @custodies, partner)))))
-      }
-
-      // A repeat gets a receipt too, since the first one may have been lost.
-      effects.push(@send(envelope.from, partner, :receipt(handover.move)))
-    }
-    :receipt(move) => enrolled(edit @custodies, partner).take_receipt(move)
-    :stored(_) | :obeyed(_) => panic("only the outbox gets these answers")
-    :order(_) => panic("an order is carried out on the shared storage")
-  }
-}
-
 // Takes a partner's reply. One that comes after its call has timed out or been cut off is ignored.
 pub fn Worker.hear_reply(
   edit self,
@@ -258,51 +198,6 @@ pub fn Worker.run_timers(edit self, postings: Postings, now: Time, edit effects:
   @send_handovers(postings, now, edit effects)
 }
 
-// Gives out the free senders. This lowers used shares, so a partner that's to leave goes first.
-pub fn Worker.start_calls(edit self, now: Time, edit effects: List<Effect>) {
-  claim (old effects).is_prefix_of(effects)
-  claim @follows(old self) and @keeps_events(old self, none)
-
-  // The calls that it makes are the ones that `start_call` chose, so each goes to the next in line.
-  claim every i in old effects.size..effects.size {
-    if effects[i] is :call(call) {
-      any Worker.start_call(_, at, _) returned chosen { at == now and chosen == call }
-    }
-  }
-
-  claim every Worker.start_call(_, _, _) returned chosen {
-    if chosen is some(call) {
-      any i in old effects.size..effects.size { effects[i] is :call(made) and made == call }
-    }
-  }
-
-  claim if (old self).has_no_overdue_call(now) { @has_no_overdue_call(now) }
-
-  // It leaves no sender idle that a partner could use.
-  claim every partner: PartnerId { not @could_call(partner, now) }
-
-  // It sends no message, and neither begins a handover nor puts one off.
-  claim every i in old effects.size..effects.size { effects[i] is not :send(_) }
-  claim identical(@resend_at, old @resend_at)
-  claim every partner: PartnerId { @is_leaving(partner) == (old self).is_leaving(partner) }
-
-  loop {
-    invariant if (old self).has_no_overdue_call(now) { @has_no_overdue_call(now) }
-    invariant @follows(old self) and identical(@resend_at, old @resend_at)
-    invariant every partner: PartnerId { @is_leaving(partner) == (old self).is_leaving(partner) }
-    invariant @keeps_events(old self, none) and (old effects).is_prefix_of(effects)
-    invariant every i in old effects.size..effects.size { effects[i] is not :send(_) }
-    invariant every Worker.start_call(_, _, _) returned chosen {
-      if chosen is some(call) {
-        any i in old effects.size..effects.size { effects[i] is :call(made) and made == call }
-      }
-    }
-
-    call = @start_call(now, edit effects) else return
-    effects.push(:call(call))
-  }
-}
-
 // When there will next be something to do, if nothing arrives first. Ask after `start_calls`.
 pub fn Worker.next_wake(self, now: Time) -> Time? {
   // The worker doesn't sleep through a resend, a timeout or a moment when it could make a call.
@@ -370,213 +265,6 @@ fn Worker.send(self, to: Node, partner: PartnerId, take message: Message) -> Eff
   :send(Envelope { from: :worker(@id), to, partner, message })
 }
 
-fn Worker.send_handovers(edit self, postings: Postings, now: Time, edit effects: List<Effect>) {
-  claim identical(self, Worker { ..old self, resend_at: @resend_at })
-  claim (old effects).is_prefix_of(effects)
-  claim every i in old effects.size..effects.size {
-    effects[i] is :send(envelope) and @is_handing_over(envelope, postings)
-  }
-
-  claim every partner, at in old @resend_at {
-    if @is_leaving(partner) {
-      if at > now {
-        @resend_at[partner] == at
-      } else {
-        @resend_at[partner] == now + @policy.resend_ms
-          and sends_about(partner, effects, old effects.size)
-      }
-    }
-  }
-
-  other_pool = if @id.pool == :fast { Pool.slow } else { :fast }
-  partners = @resend_at.keys()
-  for done, partner in partners {
-    invariant every seen, at in old @resend_at {
-      if @is_leaving(seen) {
-        if at > now or not partners[..done].has(seen) {
-          @resend_at[seen] == at
-        } else {
-          @resend_at[seen] == now + @policy.resend_ms
-            and sends_about(seen, effects, old effects.size)
-        }
-      }
-    }
-
-    :leaving(handover) = @custodies[partner].place else {
-      @resend_at.swap_remove(partner)
-      continue
-    }
-
-    if @resend_at[partner] > now { continue }
-    other = postings.worker(Seat { partner, pool: other_pool }, @policy)
-    effects.push(@send(:worker(other), partner, :handover(handover)))
-    @resend_at[partner] = now + @policy.resend_ms
-  }
-}
-
-// Returns whether the handover was new.
-fn Worker.take_over(edit self, partner: PartnerId, handover: Handover) -> Bool {
-  require handover.account.standing.lane.pool == @id.pool, not handover.account.is_in_call
-
-  edit custody = enrolled(edit @custodies, partner)
-  if custody.place is :held(_) and handover.move > custody.last_move {
-    panic("a partner has one keeper")
-  }
-
-  custody.take_over(handover)
-}
-
-// Returns how many of the partner's events are now stored, or none if it isn't held here.
-fn Worker.store(edit self, partner: PartnerId, events: [Event], now: Time) -> Int? {
-  edit account = try enrolled(edit @custodies, partner).account()
-  spec before = account
-  for done, event in events {
-    invariant has_stored_from(before, account, events)
-    invariant every i in 0..done {
-      events[i].number != before.stored() + 1 or account.stored() > before.stored()
-    }
-
-    account.store(event, now)
-  }
-
-  account.stored()
-}
-
-fn Worker.has_free_sender(self) -> Bool { @calls.size < @policy.senders(@id.pool) }
-
-fn Worker.has_trial_sender(self) -> Bool {
-  claim result == (@calls.values().count(call => call.lane == :trial) < @policy.trial_senders)
-
-  @calls.count((_, call) => call.lane == :trial) < @policy.trial_senders
-}
-
-fn is_ready(account: Account, has_trial_sender: Bool, now: Time) -> Bool {
-  // Nothing holds a partner back but its own open call, its retry's wait or the limit on trials.
-  claim if has_trial_sender or account.standing.lane != :trial {
-    result == (account.backlog.size > 0 and not account.is_in_call and account.ready_at <= now)
-  }
-
-  account.is_waiting()
-    and account.ready_at <= now
-    and (has_trial_sender or account.standing.lane != :trial)
-}
-
-// Returns the ready partner with the least used share. Of several, it's the one that has been ready
-// longest, and then the one that's listed first.
-fn Worker.next_in_line(self, has_trial_sender: Bool, now: Time) -> PartnerId? {
-  claim if result is some(partner) {
-    @account(partner) is some(chosen) and is_ready(chosen, has_trial_sender, now)
-  }
-
-  claim every rival, custody in @custodies {
-    if custody.place is :held(other) and is_ready(other, has_trial_sender, now) {
-      result is some(partner)
-        and @account(partner) is some(chosen)
-        and chosen.used_share <= other.used_share
-        and if chosen.used_share == other.used_share {
-          chosen.ready_at <= other.ready_at
-            and if chosen.ready_at == other.ready_at { partner <= rival }
-        }
-    }
-  }
-
-  var best: PartnerId? = none, best_rank = (0, 0, 0)
-  for partner, custody in @custodies {
-    invariant if best is some(leader) {
-      @account(leader) is some(chosen)
-        and is_ready(chosen, has_trial_sender, now)
-        and best_rank == (chosen.used_share, chosen.ready_at, leader)
-    }
-
-    invariant every seen, kept in @custodies {
-      if not _rest.has(seen) and kept.place is :held(other) {
-        if is_ready(other, has_trial_sender, now) {
-          best is not none and best_rank <= (other.used_share, other.ready_at, seen)
-        }
-      }
-    }
-
-    if custody.place is :held(account) and is_ready(account, has_trial_sender, now) {
-      rank = (account.used_share, account.ready_at, partner)
-      if best is none or rank < best_rank {
-        best = partner
-        best_rank = rank
-      }
-    }
-  }
-
-  best
-}
-
-// The new zero for all shares, which is the least that any busy partner has used by now. Partners
-// in a call count too, or one with short calls would lose its due each time that another went past.
-//
-// They count as at most one timeout of the pool behind `next`, whatever anyone's own timeout is.
-// With no limit, time that they spent idle would add up for as long as their calls overlap.
-fn Worker.new_zero(self, next: PartnerId, now: Time) -> Int {
-  var least = @used_share(next)
-  for partner, call in @calls {
-    least = min(least, @used_share(partner) - (call.deadline() - now))
-  }
-
-  max(least, max(@used_share(next) - @policy.timeout_ms(@id.pool), 0))
-}
-
-fn Worker.used_share(self, partner: PartnerId) -> Int {
-  @account(partner)?.used_share else panic("a busy partner is held")
-}
-
-// Gives a free sender to the partner that's next in line, if there are both.
-fn Worker.start_call(edit self, now: Time, edit effects: List<Effect>) -> Call? {
-  // The call is for the partner's first undelivered event.
-  claim if result is some(call) {
-    call.lane.pool == @id.pool
-      and (old self).account(call.partner) is some(account)
-      and call.event.number == account.delivered + 1
-      and call.attempt == account.attempts + 1
-  }
-
-  // The partner is charged the call's timeout in advance, and no more.
-  claim if result is some(call) {
-    (old self).account(call.partner) is some(before)
-      and @account(call.partner) is some(after)
-      and 0 <= after.used_share - call.timeout_ms <= before.used_share
-  }
-
-  // It goes to the next in line, and there's none only if nobody could be called.
-  claim if result is some(call) {
-    (old self).is_next(call.partner, now)
-  } else {
-    identical(self, old self) and every partner: PartnerId { not @could_call(partner, now) }
-  }
-
-  claim adds_only_notes(old effects, effects)
-  claim @follows(old self) and @keeps_events(old self, none)
-  claim identical(@resend_at, old @resend_at)
-  claim if (old self).has_no_overdue_call(now) { @has_no_overdue_call(now) }
-  claim every partner: PartnerId { @is_leaving(partner) == (old self).is_leaving(partner) }
-
-  if not @has_free_sender() { return none }
-  has_trial_sender = @has_trial_sender()
-  partner = try @next_in_line(has_trial_sender, now)
-
-  caught_up = @new_zero(partner, now)
-  forgive_all(edit @custodies, caught_up)
-
-  edit account = held(edit @custodies, partner)
-  if has_trial_sender and account.standing.is_due_a_trial(now) {
-    account.begin_trial(now)
-    effects.push(:note(partner, :entered(:trial)))
-  }
-
-  timeout_ms = account.timeout_ms(@policy)
-  event = account.begin_call(@policy)
-  lane = account.standing.lane
-  call = Call { partner, event, attempt: account.attempts, lane, started: now, timeout_ms }
-  @calls[partner] = call
-  call
-}
-
 fn Worker.finish(edit self, call: Call, outcome: Outcome, now: Time, edit effects: List<Effect>) {
   claim @follows(old self) and adds_only_notes(old effects, effects)
   claim @has_scheduled_new_handovers(old self, now)
@@ -635,26 +323,4 @@ pub fn carried(account: Account) -> Carried {
     attempts: account.attempts,
     used_share_ms: account.used_share,
   }
-}
-
-fn forgive_all(edit custodies: Map<PartnerId, Custody>, ms: Int) {
-  claim every partner: PartnerId { custodies.has(partner) == (old custodies).has(partner) }
-  claim every partner, custody in custodies { is_forgiven((old custodies)[partner], custody, ms) }
-
-  for _, edit custody in custodies {
-    if edit custody.account() is some(account) { account.forgive(ms) }
-  }
-}
-
-spec fn is_forgiven(before: Custody, after: Custody, ms: Int) -> Bool {
-  :held(was) = before.place else return identical(before, after)
-  after.place is :held(account)
-    and account.used_share == max(was.used_share - ms, 0)
-    and account.delivered == was.delivered
-    and identical(account.backlog, was.backlog)
-    and account.attempts == was.attempts
-    and account.ready_at == was.ready_at
-    and account.is_in_call == was.is_in_call
-    and account.standing.lane == was.standing.lane
-    and account.own_timeout_ms == was.own_timeout_ms
 }

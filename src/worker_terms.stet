@@ -26,6 +26,19 @@ spec fn Worker.is_next(self, partner: PartnerId, now: Time) -> Bool {
   }
 }
 
+spec fn is_forgiven(before: Custody, after: Custody, ms: Int) -> Bool {
+  :held(was) = before.place else return identical(before, after)
+  after.place is :held(account)
+    and account.used_share == max(was.used_share - ms, 0)
+    and account.delivered == was.delivered
+    and identical(account.backlog, was.backlog)
+    and account.attempts == was.attempts
+    and account.ready_at == was.ready_at
+    and account.is_in_call == was.is_in_call
+    and account.standing.lane == was.standing.lane
+    and account.own_timeout_ms == was.own_timeout_ms
+}
+
 spec fn adds_only_notes(before: [Effect], after: [Effect]) -> Bool {
   before.is_prefix_of(after) and every i in before.size..after.size { after[i] is :note(_, _) }
 }
