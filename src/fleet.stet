@@ -9,7 +9,7 @@
 import ./custody { Custody }
 import ./policy { Period, Policy, Pool, Time }
 import ./postings { Postings, Seat }
-import ./protocol { Call, Effect, Envelope, Message, Node, Note, PartnerId, Transfer, WorkerId }
+import ./protocol { Call, Effect, Envelope, PartnerId, Transfer, WorkerId }
 import ./worker { Worker }
 
 // A custody that has yet to reach its posted worker. It's with `from` until it's shelved.
@@ -218,7 +218,7 @@ fn Fleet.obey(
   }
 
   @pending.swap_remove(seat)
-  effects.push(send(id, :outbox, partner, :obeyed(order)))
+  effects.push(id.send(:outbox, partner, :obeyed(order)))
   loser
 }
 
@@ -282,7 +282,7 @@ fn Fleet.shelve(edit self, id: WorkerId, now: Time, edit effects: List<Effect>) 
     }
 
     @pending[seat].shelved = custody
-    effects.push(send(id, :worker(to), seat.partner, :order(@postings.order(seat))))
+    effects.push(id.send(:worker(to), seat.partner, :order(@postings.order(seat))))
   }
 }
 
@@ -296,8 +296,4 @@ fn transfer(
 ) -> Transfer? {
   home = protocol.home(seat.partner, seat.pool, policy)
   Transfer { from, to, home, carried: worker.carried(try custody.account()) }
-}
-
-fn send(from: WorkerId, to: Node, partner: PartnerId, take message: Message) -> Effect {
-  :send(Envelope { from: :worker(from), to, partner, message })
 }

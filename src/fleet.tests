@@ -1,4 +1,5 @@
 import ./accounts { Event }
+import ./protocol { Message }
 
 fn fast(number: Int) -> WorkerId { WorkerId { pool: :fast, number } }
 

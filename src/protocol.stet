@@ -92,6 +92,10 @@ pub type Note =
 // What a node asks its host to do.
 pub type Effect = send(Envelope) | call(Call) | note(PartnerId, Note)
 
+pub fn WorkerId.send(self, to: Node, partner: PartnerId, take message: Message) -> Effect {
+  :send(Envelope { from: :worker(self), to, partner, message })
+}
+
 pub fn earlier(time: Time?, other: Time) -> Time { min(time else other, other) }
 
 test "a node's name reads back" {

@@ -14,7 +14,7 @@ import ./custody { Custody, Handover }
 import ./lanes { Lane, Outcome }
 import ./policy { Period, Policy, Pool, Time }
 import ./postings { Postings, Seat }
-import ./protocol { Call, Carried, Effect, Envelope, Message, Node, PartnerId, WorkerId }
+import ./protocol { Call, Carried, Effect, Envelope, Message, PartnerId, WorkerId }
 
 pub type Worker {
   pub readonly id: WorkerId,
@@ -259,10 +259,6 @@ pub fn Worker.restart(edit self, now: Time) {
     if edit custody.account() is some(account) { account.recover(@policy) }
     if custody.place is :leaving(_) { @resend_at[partner] = now }
   }
-}
-
-fn Worker.send(self, to: Node, partner: PartnerId, take message: Message) -> Effect {
-  :send(Envelope { from: :worker(@id), to, partner, message })
 }
 
 fn Worker.finish(edit self, call: Call, outcome: Outcome, now: Time, edit effects: List<Effect>) {

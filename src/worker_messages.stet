@@ -48,7 +48,7 @@ pub fn Worker.receive(edit self, envelope: Envelope, now: Time, edit effects: Li
 
   match envelope.message {
     :events(events) => if @store(partner, events, now) is some(count) {
-      effects.push(@send(envelope.from, partner, :stored(count)))
+      effects.push(@id.send(envelope.from, partner, :stored(count)))
     }
     :handover(handover) => {
       if @take_over(partner, handover) {
@@ -56,7 +56,7 @@ pub fn Worker.receive(edit self, envelope: Envelope, now: Time, edit effects: Li
       }
 
       // A repeat gets a receipt too, since the first one may have been lost.
-      effects.push(@send(envelope.from, partner, :receipt(handover.move)))
+      effects.push(@id.send(envelope.from, partner, :receipt(handover.move)))
     }
     :receipt(move) => enrolled(edit @custodies, partner).take_receipt(move)
     :stored(_) | :obeyed(_) => panic("only the outbox gets these answers")
@@ -131,7 +131,7 @@ fn Worker.send_handovers(edit self, postings: Postings, now: Time, edit effects:
 
     if @resend_at[partner] > now { continue }
     other = postings.worker(Seat { partner, pool: other_pool }, @policy)
-    effects.push(@send(:worker(other), partner, :handover(handover)))
+    effects.push(@id.send(:worker(other), partner, :handover(handover)))
     @resend_at[partner] = now + @policy.resend_ms
   }
 }
