@@ -11,7 +11,7 @@ part worker_messages, worker_senders, worker_terms
 
 import ./accounts { Account, Event }
 import ./custody { Custody, Handover }
-import ./lanes { Lane, Outcome }
+import ./lanes { Outcome }
 import ./policy { Period, Policy, Pool, Time }
 import ./postings { Postings, Seat }
 import ./protocol { Call, Carried, Effect, Envelope, Message, PartnerId, WorkerId }
@@ -148,7 +148,7 @@ pub fn Worker.hear_reply(
   claim @has_scheduled_new_handovers(old self, now)
 
   if @calls.get(call.partner) != call or now > call.deadline() { return }
-  @finish(call, if is_accepted { :accepted } else { :refused }, now, edit effects)
+  @end_call(call.partner, if is_accepted { :accepted } else { :refused }, now, edit effects)
 }
 
 // Ends the calls that have timed out, and sends the handovers that are due.
@@ -192,7 +192,7 @@ pub fn Worker.run_timers(edit self, postings: Postings, now: Time, edit effects:
     invariant @keeps_shares(old self)
     invariant every partner, open in @calls { (old @calls).get(partner) == open }
 
-    @finish(call, :timed_out, now, edit effects)
+    @end_call(call.partner, :timed_out, now, edit effects)
   }
 
   @send_handovers(postings, now, edit effects)
@@ -261,23 +261,19 @@ pub fn Worker.restart(edit self, now: Time) {
   }
 }
 
-fn Worker.finish(edit self, call: Call, outcome: Outcome, now: Time, edit effects: List<Effect>) {
-  claim @follows(old self) and adds_only_notes(old effects, effects)
-  claim @has_scheduled_new_handovers(old self, now)
-  claim @keeps_events(old self, if outcome == :accepted { call.partner } else { none })
-
-  partner = call.partner
-  lane = @end_call(partner, outcome, now)
-  effects.push(:note(partner, :ended(call, outcome)))
-  if lane != call.lane { effects.push(:note(partner, :entered(lane))) }
-  if @custodies[partner].place is :leaving(handover) {
-    effects.push(:note(partner, :gave_up(carried(handover.account.value))))
-  }
-}
-
 // Frees the call's sender. If the partner now belongs in the other pool, it's given up in the same
 // step, so that a crash can't leave it here.
-fn Worker.end_call(edit self, partner: PartnerId, outcome: Outcome, now: Time) -> Lane {
+fn Worker.end_call(
+  edit self,
+  partner: PartnerId,
+  outcome: Outcome,
+  now: Time,
+  edit effects: List<Effect>,
+) {
+  claim @follows(old self) and adds_only_notes(old effects, effects)
+  claim @has_scheduled_new_handovers(old self, now)
+  claim @keeps_events(old self, if outcome == :accepted { partner } else { none })
+
   // The call is timed from its start, and counts the same whether the partner stays or is moved.
   claim (old @calls).get(partner) is some(open)
     and (old @custodies)[partner].saved() is some(before)
@@ -294,14 +290,17 @@ fn Worker.end_call(edit self, partner: PartnerId, outcome: Outcome, now: Time) -
   call = @calls.swap_remove(partner) else panic("the call is open")
   edit custody = enrolled(edit @custodies, partner)
   edit account = custody.account() else panic("a partner in a call is held")
+  old_lane = call.lane
   account.end_call(outcome, min(now, call.deadline()) - call.started, @policy, now)
+  effects.push(:note(partner, :ended(call, outcome)))
+
   lane = account.standing.lane
+  if lane != old_lane { effects.push(:note(partner, :entered(lane))) }
   if lane.pool != @id.pool {
+    effects.push(:note(partner, :gave_up(carried(account))))
     custody.give_up()
     @resend_at[partner] = now
   }
-
-  lane
 }
 
 fn enrolled(edit custodies: Map<PartnerId, Custody>, partner: PartnerId) -> edit Custody {

@@ -1,3 +1,4 @@
+import ./lanes { Lane }
 import ./protocol { Note }
 
 const rules = Policy { fast_workers: 1, fast_senders: 1, strikes: 2, retry_ms: 100 }
@@ -24,13 +25,21 @@ fn Worker.start(edit self, now: Time) -> Call? {
   @start_call(now, edit effects)
 }
 
+// Returns the lane that the partner is then in, whether it's held or being handed over.
+fn Worker.end(edit self, partner: PartnerId, outcome: Outcome, now: Time) -> Lane? {
+  var effects = List<Effect>()
+  @end_call(partner, outcome, now, edit effects)
+  if @custodies[partner].place is :leaving(handover) { return handover.account.standing.lane }
+  @account(partner)?.standing.lane
+}
+
 // Makes calls one after another, and returns whom each went to. Every one is accepted.
 fn Worker.serve(edit self, reply_ms: [Int], calls: Int, edit now: Time) -> List<PartnerId> {
   var order = List<PartnerId>()
   for _ in 0..calls {
     call = @start(now) else panic("a partner is ready")
     now += reply_ms[call.partner]
-    _ = @end_call(call.partner, :accepted, now)
+    _ = @end(call.partner, :accepted, now)
     order.push(call.partner)
   }
 
@@ -66,9 +75,9 @@ test "a partner has one call at a time, and a worker no more than its senders" {
 test "a retry waits, and the last strike takes the partner off the worker" {
   var worker = fast_worker([5])
   _ = worker.start(0)
-  expect worker.end_call(0, :refused, 10) == :fast
+  expect worker.end(0, :refused, 10) == :fast
   expect worker.start(109) is none and worker.start(110)?.attempt == 2
-  expect worker.end_call(0, :refused, 120) == :slow
+  expect worker.end(0, :refused, 120) == :slow
   expect worker.start(60_000) is none and worker.store(0, events(6, 6), 60_000) is none
 }
 
