@@ -14,7 +14,7 @@ pub type Account {
 
   // Milliseconds of sending time by which this partner is ahead of the least served of its worker's
   // busy partners. Since it's relative, it means the same on any worker, and being idle saves up
-  // nothing.
+  // nothing. While a call is open, this includes its whole timeout.
   pub readonly used_share: Int = 0,
 
   // When the partner became ready to send the first event of its backlog, or will once its retry is
@@ -176,7 +176,7 @@ pub fn Account.recover(edit self, policy: Policy) {
 
   if not @is_in_call { return }
   if not @was_cut_off { @forgive(@timeout_ms(policy)) }
-  @standing.record_unheard()
+  @standing.record_cut_off()
   @is_in_call = false
   @was_cut_off = true
 }

@@ -94,7 +94,7 @@ fn Auditor.follow_note(edit self, id: Size, node: Node, note: Note) {
     :ended(call, outcome) => audit_calls.follow_end(edit self, call, outcome)
     :entered(lane) => audit_calls.follow_lane(edit self, id, lane)
     :gave_up(carried) => audit_moves.follow_handover_sent(edit self, id, node, carried)
-    :took_over(carried) => audit_moves.follow_handover_taken(edit self, id, node, carried)
+    :took_handover(carried) => audit_moves.follow_handover_taken(edit self, id, node, carried)
     :let_go(change) => audit_moves.follow_shelving(edit self, id, node, change)
     :adopted(change) => audit_moves.follow_adoption(edit self, id, node, change)
     :adopted_handover(_) => audit_moves.check_adopted_handover(self, id, node)

@@ -68,7 +68,7 @@ fn see_note(edit seen: Cases, auditor: Auditor, node: Node, id: Size, note: Note
     :ended(call, outcome) => see_end(edit seen, auditor, call, outcome)
     :entered(:fast) => seen.add("return")
     :entered(:slow) => seen.add(if pool_of(node) == :fast { "move" } else { "failed trial" })
-    :took_over(_) => if node != dealt_to(id, lane, auditor.policy) {
+    :took_handover(_) => if node != dealt_to(id, lane, auditor.policy) {
       seen.add("move to a stand-in")
     }
     :let_go(_) => seen.add("wait for a call")

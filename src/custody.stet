@@ -51,7 +51,7 @@ pub fn Custody.give_up(edit self) {
 
 // Returns false for a repeat or a stale handover. A new one also stands for the receipt of this
 // worker's own last handover, since the account couldn't come back without having arrived.
-pub fn Custody.take_over(edit self, handover: Handover) -> Bool {
+pub fn Custody.take_handover(edit self, handover: Handover) -> Bool {
   claim result == (handover.move > old @last_move)
   claim if result {
     @place is :held(account)

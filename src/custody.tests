@@ -26,19 +26,19 @@ test "a handover is kept until its own receipt comes" {
 test "a repeated handover doesn't undo the work done since" {
   var fast = holding_one_event(), slow = Custody.empty()
   handover = fast.depart()
-  expect slow.take_over(handover)
+  expect slow.take_handover(handover)
   if edit slow.account() is some(account) { _ = account.begin_call(Policy {}) }
-  expect not slow.take_over(handover)
+  expect not slow.take_handover(handover)
   expect slow.account()?.attempts == 1
 }
 
 test "a partner can return though its receipt was lost, and the old messages do no harm" {
   var fast = holding_one_event(), slow = Custody.empty()
   out = fast.depart()
-  expect slow.take_over(out)
-  expect fast.take_over(slow.depart())
+  expect slow.take_handover(out)
+  expect fast.take_handover(slow.depart())
 
-  expect not slow.take_over(out)
+  expect not slow.take_handover(out)
   fast.take_receipt(out.move)
   expect fast.account()?.stored() == 1 and slow.account() is none
 }

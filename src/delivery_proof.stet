@@ -180,7 +180,7 @@ pub fn Route.change_worker(edit self, take next: Worker, let_go_at: Time, now: T
 }
 
 pub fn Route.deliver(edit self, which: Size, now: Time) {
-  // An account that's taken over is the very one that the other worker gave up last.
+  // The account that a handover brings is the very one that the other worker gave up last.
   claim if not holds(old @near, @partner) and @near.custodies[@partner].place is :held(account) {
     @far.custodies[@partner].place is :leaving(latest) and identical(account, latest.account.value)
   }

@@ -101,7 +101,7 @@ pub fn Standing.record(edit self, outcome: Outcome, took_ms: Int, policy: Policy
 
 // Counts a call that a crash cut off. That isn't the partner's fault, so it's no strike, but the
 // reply may have been late, so the run starts again.
-pub fn Standing.record_unheard(edit self) {
+pub fn Standing.record_cut_off(edit self) {
   claim @history == old @history + [false]
   claim @lane == old @lane and @strikes == old @strikes
   claim identical(@since_strike, old @since_strike)

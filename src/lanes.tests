@@ -9,7 +9,7 @@ fn after(script: Str) -> Standing {
       '+' => standing.record(:accepted, 10, rules, 0)
       '-' => standing.record(:timed_out, 2_000, rules, 0)
       'r' => standing.record(:refused, 10, rules, 0)
-      'x' => standing.record_unheard()
+      'x' => standing.record_cut_off()
       else => standing.begin_trial(standing.cooldown_ends)
     }
   }

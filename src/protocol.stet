@@ -27,8 +27,8 @@ pub Node is Shown, FromText {
   }
 }
 
-// Partners are dealt out in turn, so each has one worker in each pool, which every node can work
-// out for itself.
+// The worker that a partner is first dealt to in this pool, and returns to after a takeover. It may
+// be with a stand-in, so ask `Postings.worker` who serves it.
 pub fn home(partner: PartnerId, pool: Pool, policy: Policy) -> WorkerId {
   claim result.pool == pool
   claim result.number - 1
@@ -84,7 +84,7 @@ pub type Note =
   | ended(Call, Outcome)
   | entered(Lane)
   | gave_up(Carried)
-  | took_over(Carried)
+  | took_handover(Carried)
   | let_go(Transfer)  // Only if the new worker had to wait for a call.
   | adopted(Transfer)
   | adopted_handover(from: WorkerId)

@@ -131,7 +131,7 @@ fn PartnerReport.add_note(edit self, note: Note, worker: Node, at_ms: Time) {
     :gave_up(_) | :adopted_handover(_) => {}
     :let_go(transfer) => @lanes.push(@change_of_worker(transfer, at_ms))
     :adopted(transfer) => @add_adoption(transfer, at_ms)
-    :took_over(carried) => @lanes[@lanes.size - 1].arrival = Arrival { at_ms, worker, carried }
+    :took_handover(carried) => @lanes[@lanes.size - 1].arrival = Arrival { at_ms, worker, carried }
   }
 }
 

@@ -32,7 +32,7 @@ fn describe_note(note: Note) -> Text {
     :ended(call, outcome) => "#{call.event.number} {outcome.name.replace("_", " ")}"
     :entered(lane) => "entered the {lane.name} lane"
     :gave_up(carried) => "handing over {show.carried_words(carried)}"
-    :took_over(carried) => "took over {show.carried_words(carried)}"
+    :took_handover(carried) => "took over {show.carried_words(carried)}"
     :let_go(change) =>
       "leaving for {Node.worker(change.to)} with {show.carried_words(change.carried)}"
     :adopted(change) => {

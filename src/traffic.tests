@@ -80,7 +80,7 @@ fn Traffic.follow(edit self, entry: Entry) {
       @last_moves[(entry.node, partner)] = @moves[partner]
       @due[(entry.node, partner)] = entry.at
     }
-    :noted(partner, :took_over(_)) => {
+    :noted(partner, :took_handover(_)) => {
       @keepers[partner] = entry.node
       @due.swap_remove((entry.node, partner))
     }

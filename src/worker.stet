@@ -104,7 +104,8 @@ pub fn Worker.release(edit self, partner: PartnerId, now: Time) -> Custody? {
   custody
 }
 
-// Goes on where another worker left off, even in the middle of a handover.
+// Takes a partner from a worker of the same pool, in a takeover or a return. It goes on where that
+// one left off, even in the middle of a handover to the other pool.
 pub fn Worker.adopt(edit self, partner: PartnerId, take custody: Custody, now: Time) {
   require not @custodies.has(partner)
   require match custody.place {

@@ -154,7 +154,7 @@ test "the slow worker goes on with the same event, retry count and used share" {
   var fast = fast_worker([5]), slow = slow_worker(1)
   arrival = notes(slow.receives(fast.strike_out(), 4_100))
   state = Carried { next_event: 1, backlog: 5, attempts: 2, used_share_ms: 2_000 }
-  expect arrival == [:took_over(state)]
+  expect arrival == [:took_handover(state)]
   expect slow.acts(4_100).is_empty() and slow.next_wake(4_100) == 4_300
 
   call = calls_in(slow.acts(4_300))[0]

@@ -51,8 +51,8 @@ pub fn Worker.receive(edit self, envelope: Envelope, now: Time, edit effects: Li
       effects.push(@id.send(envelope.from, partner, :stored(count)))
     }
     :handover(handover) => {
-      if @take_over(partner, handover) {
-        effects.push(:note(partner, :took_over(carried(held(edit @custodies, partner)))))
+      if @take_handover(partner, handover) {
+        effects.push(:note(partner, :took_handover(carried(held(edit @custodies, partner)))))
       }
 
       // A repeat gets a receipt too, since the first one may have been lost.
@@ -81,7 +81,7 @@ fn Worker.store(edit self, partner: PartnerId, events: [Event], now: Time) -> In
 }
 
 // Returns whether the handover was new.
-fn Worker.take_over(edit self, partner: PartnerId, handover: Handover) -> Bool {
+fn Worker.take_handover(edit self, partner: PartnerId, handover: Handover) -> Bool {
   require handover.account.standing.lane.pool == @id.pool, not handover.account.is_in_call
 
   edit custody = enrolled(edit @custodies, partner)
@@ -89,7 +89,7 @@ fn Worker.take_over(edit self, partner: PartnerId, handover: Handover) -> Bool {
     panic("a partner has one keeper")
   }
 
-  custody.take_over(handover)
+  custody.take_handover(handover)
 }
 
 fn Worker.send_handovers(edit self, postings: Postings, now: Time, edit effects: List<Effect>) {
