@@ -39,8 +39,7 @@ None.
   are their homes. Shares are equal, and are fair among one worker's partners, not across a pool.
 - A partner hears a notification when the call starts, even if the call then times out, so every
   attempt after the first counts as a repeat.
-- Used share is how far a partner's sending time is ahead of the least served busy partner's on its
-  worker. It's worked out as each call starts, and the busy partners are those that are then in a
+- Used shares are worked out as each call starts, and the busy partners are those that are then in a
   call. The one that's called counts as at most one timeout of the pool ahead, whatever its own
   `timeout_ms`, so that's all that the others can save up against it by being idle.
 - A call that ends adds its whole length to the used share, even if it outlasts the pool's timeout.
@@ -76,7 +75,7 @@ None.
   due, if its receiver is then down or either node is in a partition.
 - A move's lost handovers are the copies of its own handover that were lost before one arrived. A
   lost repeat of an earlier move's handover counts only as a lost message.
-- All nodes read one clock, and a node's step is saved whole or not at all.
+- All nodes read one clock.
 - A time in a scenario is at most 10^12 ms, so that sums of times can't overflow. That goes for a
   series' last event only if there's no `until_ms`. With one, a series may be of any length.
 - A `count` that doesn't fit in a signed 64-bit number is refused as out of range.
@@ -91,8 +90,7 @@ None.
   millisecond get none of each other's partners.
 - A silent worker's partner that's in the other pool takes a turn in the deal. If it enters the pool
   before that worker's partners return, it goes to the stand-in that it was dealt.
-- A takeover isn't called off if the worker is heard again before it's carried out. So after the
-  outbox itself has been cut off, partners may move though their workers were well.
+- A takeover isn't called off if the worker is heard again before it's carried out.
 - Signs of life aren't work left, so a run may end with a partner at its stand-in.
 - A worker that's heard again can stand in at once, before its own partners return. If it's dealt
   one of its own, that partner `went_home`.

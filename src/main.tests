@@ -3,6 +3,8 @@ import server/scenarios { CommandResult, run_command, start_command }
 import ./audit
 import ./drawn { Delays, random_scenario, with_delays, with_takeover, with_timeouts }
 
+const first: [u8] = embed "../examples/first.json"
+const first_report: [u8] = embed "../examples/first.txt"
 const outage: [u8] = embed "../examples/outage.json"
 const outage_report: [u8] = embed "../examples/outage.txt"
 const takeover: [u8] = embed "../examples/takeover.json"
@@ -22,6 +24,13 @@ const stuck = """
 
 fn with_tool(commands: fn()) {
   scenarios.run(main, autostart: false, files: [("outage.json", outage.utf8_lossy())], commands)
+}
+
+test "the report of the first example, which README.md shows" with scenarios {
+  with_tool(() => {
+    expect run_command("", input: first.utf8_lossy())
+      == CommandResult { stdout: first_report.utf8_lossy() }
+  })
 }
 
 test "the example's report, which only a new seed changes" with scenarios {
