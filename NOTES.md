@@ -57,7 +57,7 @@ None.
 - Partners that are due a trial don't queue for one. A trial begins for whichever of them is next
   called while a trial sender is free.
 - The average that clears strikes isn't rounded. It has the call that earned the oldest strike and
-  the reply that's being judged.
+  the reply that's being judged. It survives crashes.
 - A return clears the strikes, whatever the average, and the next cooldown is the shortest again.
 - A reply at the very limit is in time, for both `timely_ms` and a timeout.
 - A crash comes before anything else in its millisecond, so it cuts off a call that would end then.
@@ -70,7 +70,6 @@ None.
 - Each offer is two messages, to the fast worker and then the slow one, whichever holds the partner.
   Each counts toward a scripted loss of `events`, and as a lost message.
 - Scripted losses that overlap take the same messages, so their counts don't add up.
-- A partition cuts a node off from the other nodes, but it can still call partners.
 - A message that's lost as it's sent counts once. After that, each copy counts as lost when it's
   due, if its receiver is then down or either node is in a partition.
 - A move's lost handovers are the copies of its own handover that were lost before one arrived. A
